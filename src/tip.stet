@@ -1,0 +1,89 @@
+// The tip of the thread: its fibers, and what a needle does to them.
+import ./needles { Eye }
+
+// How far outward a fiber bends when it hits metal.
+pub const bend_per_strike = 4
+
+pub type Side = upper | lower
+
+// Fibers lie side by side in lanes, which are counted outward from the thread's axis. `bend` is how
+// far the fiber's end has been pushed out of its lane.
+pub data Fiber { side: Side, lane: Size, bend: Size = 0 }
+
+// Returns how many dots it is from the axis to this fiber's outer edge.
+pub fn Fiber.reach(self) -> Int { @lane + @bend + 1 }
+
+// Returns the height of the fiber's end, when the axis runs along the top edge of the dot `axis`.
+pub fn Fiber.height(self, axis: Int) -> Int {
+  match @side {
+    :upper => axis - @reach()
+    :lower => axis + @reach() - 1
+  }
+}
+
+pub type Tip { pub readonly fibers: List<Fiber> }
+  // There's a fiber on each side of the axis, so bending the outermost one widens the tip.
+  claim @fibers.size >= 2 and @fibers[0].side is :upper and @fibers[1].side is :lower
+
+pub fn Tip.fresh() -> Tip {
+  Tip {
+    fibers: [
+      Fiber { side: :upper, lane: 0 },
+      Fiber { side: :lower, lane: 0 },
+      Fiber { side: :upper, lane: 1 },
+      Fiber { side: :lower, lane: 1 },
+      Fiber { side: :upper, lane: 2 },
+      Fiber { side: :lower, lane: 2 },
+    ],
+  }
+}
+
+// Returns how far the outermost fiber on one side reaches.
+fn Tip.reach(self, side: Side) -> Int {
+  claim every fiber in @fibers {
+    if fiber.side == side { fiber.reach() <= result }
+  }
+
+  claim any fiber in @fibers { fiber.side == side and fiber.reach() == result }
+
+  @fibers.filter(fiber => fiber.side == side).map(fiber => fiber.reach()).max()
+    else panic("each side has a fiber")
+}
+
+pub fn Tip.width(self) -> Int { @reach(:upper) + @reach(:lower) }
+
+pub spec fn is_inside(fiber: Fiber, eye: Eye, axis: Int) -> Bool {
+  eye.top <= fiber.height(axis) and fiber.height(axis) < eye.bottom
+}
+
+// Pushes the tip at an eye, and returns how many fibers hit the rim. It goes through if none did.
+pub fn Tip.push_at(edit self, eye: Eye, axis: Int) -> Size {
+  claim (result == 0) == every fiber in old @fibers { is_inside(fiber, eye, axis) }
+  claim if result == 0 { @fibers == old @fibers }
+
+  // A miss adds a fiber, and leaves the tip wider.
+  claim if result > 0 { @fibers.size == (old @fibers).size + 1 }
+  claim if result > 0 { @width() > (old self).width() }
+
+  // The fibers that hit the rim bend outward, and the others stay as they were.
+  claim every i, was in old @fibers {
+    if is_inside(was, eye, axis) {
+      @fibers[i] == was
+    } else {
+      @fibers[i].side == was.side and @fibers[i].reach() == was.reach() + bend_per_strike
+    }
+  }
+
+  struck = @fibers.filter(fiber => not eye.admits(fiber.height(axis)))
+  outermost = struck.max_by(fiber => fiber.reach()) else return 0
+
+  for edit fiber in @fibers {
+    if not eye.admits(fiber.height(axis)) { fiber.bend += bend_per_strike }
+  }
+
+  // The outermost of them also splits, and the new fiber takes the next lane on its side.
+  side = outermost.side
+  lane = @fibers.count(fiber => fiber.side == side)
+  @fibers.push(Fiber { side, lane, bend: outermost.bend + bend_per_strike })
+  struck.size
+}

@@ -1,0 +1,37 @@
+const eye = Eye { top: 20, bottom: 32 }
+
+fn Tip.heights(self, axis: Int) -> List<Int> { @fibers.map(fiber => fiber.height(axis)).sorted() }
+
+test "a fresh tip is six fibers side by side" {
+  expect Tip.fresh().heights(10) == [7, 8, 9, 10, 11, 12]
+  expect Tip.fresh().width() == 6
+}
+
+test "a tip that just clears either rim goes through untouched" {
+  var tip = Tip.fresh()
+  expect tip.push_at(eye, each(23..=29)) == 0 and tip == Tip.fresh()
+}
+
+test "one fiber on the top rim is a miss, and only that one bends and splits" {
+  var tip = Tip.fresh()
+  expect tip.push_at(eye, 22) == 1
+  expect tip.heights(22) == [14, 15, 20, 21, 22, 23, 24]
+}
+
+test "two fibers on the bottom rim bend downward" {
+  var tip = Tip.fresh()
+  expect tip.push_at(eye, 31) == 2
+  expect tip.heights(31) == [28, 29, 30, 31, 36, 37, 38]
+}
+
+test "a thread that runs straight into metal splays both ways" {
+  var tip = Tip.fresh()
+  expect tip.push_at(eye, each(5, 60)) == 6
+  expect tip.width() == 15 and tip.fibers.size == 7
+}
+
+test "after a miss, the aim that would have worked is a miss too" {
+  var tip = Tip.fresh()
+  _ = tip.push_at(eye, 22)
+  expect tip.push_at(eye, 23) == 2
+}
