@@ -1,0 +1,86 @@
+// The hand that holds the thread: where it's aimed, how it trembles, and the breath that calms it.
+// Times are in ticks of the game's clock.
+
+pub const tremor_period = 48
+pub const max_tremor = 10
+
+pub const hold_ticks = 25
+pub const recovery_ticks = 200
+
+const steering_step = 2
+
+// These keep a fresh tip in view however it trembles.
+const highest_aim = 14
+const lowest_aim = 58
+
+pub type Tremor = Int where -max_tremor <= it <= max_tremor
+pub type Phase = Int where 0 <= it < tremor_period
+type Aim = Int where highest_aim <= it <= lowest_aim
+type HoldLeft = Int where 1 <= it <= hold_ticks
+type RecoveryLeft = Int where 1 <= it <= recovery_ticks
+
+// One big swing up and down, and then a smaller, quicker shiver.
+pub const pattern: [Tremor; tremor_period] = [
+  0, -2, -4, -6, -8, -9, -10, -10, -9, -8, -6, -4, -2, 0, 2, 4,
+  6, 8, 9, 10, 10, 9, 8, 6, 4, 2, 0, -2, -4, -5, -6, -6,
+  -5, -4, -2, 0, 2, 4, 5, 6, 6, 6, 6, 5, 4, 3, 2, 1,
+]
+
+pub type Direction = up | down
+pub type Breath = ready | held(HoldLeft) | recovering(RecoveryLeft)
+
+pub type Hand {
+  pub readonly aim: Aim = 36,
+  pub readonly phase: Phase = 0,
+  pub readonly breath: Breath = :ready,
+}
+  // Nothing but time moves the tremor along, so the player can learn its rhythm.
+  claim every method except [tick] { @phase == old @phase }
+
+pub fn Hand.new() -> Hand { Hand {} }
+
+pub fn Hand.tremor(self) -> Tremor {
+  claim if @breath is :held(_) {
+    result.abs() * 3 <= pattern[@phase].abs()
+  } else {
+    result == pattern[@phase]
+  }
+
+  if @breath is :held(_) { pattern[@phase] / 3 } else { pattern[@phase] }
+}
+
+// Returns the height of the thread's axis.
+pub fn Hand.height(self) -> Int { @aim + @tremor() }
+
+pub fn Hand.steer(edit self, direction: Direction) {
+  step = if direction is :up { -steering_step } else { steering_step }
+  @aim = (@aim + step).clamp(highest_aim, lowest_aim)
+}
+
+// Returns false if the last breath hasn't been recovered yet.
+pub fn Hand.hold_breath(edit self) -> Bool {
+  claim result == (old @breath is :ready)
+
+  // Leaning on the key can't stretch a breath, or shorten the wait for the next.
+  claim @breath == if result { :held(hold_ticks) } else { old @breath }
+
+  if @breath is not :ready { return false }
+  @breath = :held(hold_ticks)
+  true
+}
+
+pub fn Hand.tick(edit self) {
+  claim @phase == (old @phase + 1) % tremor_period and @aim == old @aim
+
+  // A held breath always runs down, and can't be taken again at once.
+  claim if @breath is :held(left) { old @breath is :held(before) and left < before }
+  claim if old @breath is :held(_) { @breath is not :ready }
+
+  @phase = (@phase + 1) % tremor_period
+  @breath = match @breath {
+    :ready | :recovering(1) => :ready
+    :held(1) => :recovering(recovery_ticks)
+    :held(left) => :held(left - 1)
+    :recovering(left) => :recovering(left - 1)
+  }
+}
