@@ -1,0 +1,41 @@
+// Ways of playing, for the tests to share.
+import ./game { Attempt, Game }
+import ./hand { Direction }
+
+// Returns the key that moves `aim` toward `target`, or none if it's as near as it can get.
+pub fn steering_toward(aim: Int, target: Int) -> Direction? {
+  if aim > target + 1 { :up } else if aim < target - 1 { :down } else { none }
+}
+
+// A beginner aims at the middle of the eye, and ignores the tremor.
+pub fn beginner_steering(state: Game) -> Direction? {
+  eye = try state.next_eye()
+  steering_toward(state.hand.aim, eye.middle())
+}
+
+// An expert has learned the tremor, and allows for where it will be at the needle.
+pub fn expert_steering(state: Game) -> Direction? {
+  eye = try state.next_eye()
+  tremor = hand.pattern[(state.hand.phase + state.gap) % hand.tremor_period]
+  steering_toward(state.hand.aim, eye.middle() - tremor)
+}
+
+pub fn no_steering(_state: Game) -> Direction? { none }
+
+pub fn steering_up(_state: Game) -> Direction? { :up }
+
+// Plays until the tip reaches a needle. Returns none if the game ends first.
+pub fn attempt(edit state: Game, steering: fn(Game) -> Direction?) -> Attempt? {
+  while state.outcome() is none {
+    if steering(state) is some(direction) { state.steer(direction) }
+    if state.tick() is some(result) { return result }
+  }
+
+  none
+}
+
+pub fn play_out(steering: fn(Game) -> Direction?) -> Game {
+  var state = Game.new()
+  while attempt(edit state, steering) is not none {}
+  state
+}
