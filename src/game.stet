@@ -14,11 +14,20 @@ pub const needle_spacing = 124
 // The first attempt, and each one after a miss, starts this far from the needle.
 pub const run_up = 100
 
+// The thread stands still for this long after each twist, while the clock and the tremor go on.
+pub const twist_ticks = 8
+
+pub const full_length_cm = 90
+pub const snip_cm = 15
+pub const points_per_needle = 100
+
 pub type Threaded = Int where 0 <= it <= needles.count
 type Gap = Int where 0 <= it <= needle_spacing
+pub type Centimeters = Int where 0 < it <= full_length_cm
 
 pub type Attempt = threaded | missed(fibers_struck: Size)
-pub type Outcome = all_threaded | shop_opened
+pub type Outcome = all_threaded | shop_opened | too_frayed
+pub type Snip = cut | already_fresh | too_short
 
 pub type Game {
   pub readonly tip: Tip,
@@ -27,6 +36,8 @@ pub type Game {
   // How far the tip is from the next needle.
   pub readonly gap: Gap = run_up,
   pub readonly is_backing_off: Bool = false,
+  pub readonly twist_ticks_left: Size = 0,
+  pub readonly length_cm: Centimeters = full_length_cm,
   pub readonly ticks_left: Size = ticks_to_opening,
 }
   claim @gap > 0 or @is_backing_off
@@ -34,6 +45,8 @@ pub type Game {
   claim every pub method except [tick] {
     @threaded == old @threaded and @ticks_left == old @ticks_left
   }
+  // Only a snip changes the length of the thread.
+  claim every method except [snip] { @length_cm == old @length_cm }
 
 pub fn Game.new() -> Game { Game { tip: Tip.fresh(), hand: Hand.new() } }
 
@@ -41,17 +54,61 @@ pub fn Game.new() -> Game { Game { tip: Tip.fresh(), hand: Hand.new() } }
 pub fn Game.next_eye(self) -> Eye? { needles.eyes.get(@threaded) }
 
 pub fn Game.outcome(self) -> Outcome? {
-  if @next_eye() is none { return :all_threaded }
+  eye = @next_eye() else return :all_threaded
   if @ticks_left == 0 { return :shop_opened }
+  if @tip.fibers.size > eye.size() and @snips_left() == 0 { return :too_frayed }
   none
+}
+
+// The last piece can't be cut, since there would be no thread left to hold.
+pub fn Game.snips_left(self) -> Int { (@length_cm - 1) / snip_cm }
+
+pub fn Game.score(self) -> Int { @threaded * points_per_needle + @length_cm }
+
+// Hoarding thread never beats threading needles, but it does settle a tie.
+pub proof fn needles_count_first(better: Game, worse: Game) {
+  claim if better.threaded > worse.threaded { better.score() > worse.score() }
+  claim if better.threaded == worse.threaded and better.length_cm > worse.length_cm {
+    better.score() > worse.score()
+  }
 }
 
 pub fn Game.steer(edit self, direction: Direction) { @hand.steer(direction) }
 
 pub fn Game.hold_breath(edit self) -> Bool { @hand.hold_breath() }
 
+// Returns false if there's nothing to gather, and then no time is lost.
+pub fn Game.twist(edit self) -> Bool {
+  claim result == (old @tip).has_bent_fibers()
+  claim @tip.width() <= (old @tip).width() and @tip.fibers.size == (old @tip).fibers.size
+
+  if not @tip.has_bent_fibers() { return false }
+  @tip.gather()
+  @twist_ticks_left += twist_ticks
+  true
+}
+
+// A fresh tip isn't cut, so a key that repeats can't eat the whole thread.
+pub fn Game.snip(edit self) -> Snip {
+  claim (result is :cut) == (old @tip != Tip.fresh() and old @length_cm > snip_cm)
+  claim if result is :cut {
+    @length_cm == old @length_cm - snip_cm and @tip == Tip.fresh()
+  } else {
+    identical(self, old self)
+  }
+
+  if @tip == Tip.fresh() { return :already_fresh }
+  if @snips_left() == 0 { return :too_short }
+  @length_cm -= snip_cm
+  @tip = Tip.fresh()
+  @twist_ticks_left = 0
+  :cut
+}
+
 // Whether the tip will be at the needle after the next tick.
-spec fn Game.is_arriving(self) -> Bool { @outcome() is none and not @is_backing_off and @gap == 1 }
+spec fn Game.is_arriving(self) -> Bool {
+  @outcome() is none and @twist_ticks_left == 0 and not @is_backing_off and @gap == 1
+}
 
 // Lets one tick pass. If the tip reaches a needle, this returns what happened there.
 pub fn Game.tick(edit self) -> Attempt? {
@@ -88,6 +145,11 @@ pub fn Game.tick(edit self) -> Attempt? {
   if @outcome() is not none { return none }
   @ticks_left -= 1
   @hand.tick()
+
+  if @twist_ticks_left > 0 {
+    @twist_ticks_left -= 1
+    return none
+  }
 
   if @is_backing_off {
     // It starts slowly, so that the player can see what went wrong.

@@ -1,4 +1,6 @@
-import ./players { attempt, beginner_steering, expert_steering, no_steering, play_out, steering_up }
+import ./players {
+  attempt, beginner_steering, expert_steering, no_steering, play_out, steering_away,
+}
 
 test "the thread reaches the first needle in four seconds, and goes on to the next" {
   var state = Game.new()
@@ -8,7 +10,7 @@ test "the thread reaches the first needle in four seconds, and goes on to the ne
 
 test "after a miss, the thread backs off and tries the same needle again" {
   var state = Game.new()
-  expect attempt(edit state, steering_up) == :missed(6)
+  expect attempt(edit state, steering_away) == :missed(6)
   while state.is_backing_off { expect state.tick() is none }
   expect state.gap == 100 and state.threaded == 0
   expect attempt(edit state, expert_steering) == :threaded
@@ -17,6 +19,7 @@ test "after a miss, the thread backs off and tries the same needle again" {
 test "a player who has learned the tremor threads all twelve without a miss" {
   state = play_out(expert_steering)
   expect state.outcome() == :all_threaded and state.threaded == 12 and state.tip == Tip.fresh()
+  expect state.score() == 1290
 }
 
 test "ignoring the tremor is enough for the large eyes, but not for the small ones" {
@@ -26,9 +29,69 @@ test "ignoring the tremor is enough for the large eyes, but not for the small on
 test "leaving the keys alone gets almost nowhere" { expect play_out(no_steering).threaded <= 1 }
 
 test "nothing moves once the shop has opened" {
-  ended = play_out(steering_up)
+  ended = play_out(steering_away)
   expect ended.outcome() == :shop_opened and ended.ticks_left == 0
 
   var later = copy ended
   expect later.tick() is none and later == ended
+}
+
+test "a twist holds the thread still while the clock and the tremor go on" {
+  var state = Game.new()
+  _ = attempt(edit state, steering_away)
+  while state.is_backing_off { _ = state.tick() }
+
+  before = copy state
+  expect state.twist() and state.tip.width() == before.tip.width() - 4
+  for _ in 0..8 { _ = state.tick() }
+  expect state.gap == 100 and state.ticks_left == before.ticks_left - 8
+  expect state.hand.phase == (before.hand.phase + 8) % 48
+  _ = state.tick()
+  expect state.gap == 99
+}
+
+test "twisting or snipping a fresh tip costs nothing" {
+  var state = Game.new()
+  expect not state.twist() and state.snip() == :already_fresh and state == Game.new()
+}
+
+// Misses and snips until there's only one piece of thread left.
+fn with_no_snips_left() -> Game {
+  var state = Game.new()
+  for length_cm in [75, 60, 45, 30, 15] {
+    _ = attempt(edit state, steering_away)
+    expect state.snip() == :cut and state.length_cm == length_cm and state.tip == Tip.fresh()
+  }
+
+  state
+}
+
+test "each snip takes 15 cm, and the last piece can't be cut" {
+  var state = with_no_snips_left()
+  _ = attempt(edit state, steering_away)
+  expect state.snip() == :too_short and state.length_cm == 15 and state.score() == 15
+}
+
+test "the game ends as soon as the tip can never fit" {
+  var state = with_no_snips_left()
+  while state.threaded < 11 { expect attempt(edit state, expert_steering) == :threaded }
+
+  // The last eye has room for eight fibers.
+  for _ in 0..2 { _ = attempt(edit state, steering_away) }
+  expect state.tip.fibers.size == 8 and state.outcome() is none
+  _ = attempt(edit state, steering_away)
+  expect state.outcome() == :too_frayed and state.score() == 1115
+}
+
+test "a fresh tip can be steered into every eye, wherever the tremor is" {
+  eye = needles.eyes[each(0..needles.count)]
+  var steered = Hand.new(), probe = Tip.fresh()
+  for _ in 0..each(0..hand.tremor_period) { steered.tick() }
+  for _ in 0..30 {
+    if players.steering_toward(steered.height(), eye.middle()) is some(direction) {
+      steered.steer(direction)
+    }
+  }
+
+  expect probe.push_at(eye, steered.height()) == 0
 }

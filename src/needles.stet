@@ -20,9 +20,9 @@ pub const eyes: [Eye; count] = [
   Eye { top: 12, bottom: 32 },
   Eye { top: 28, bottom: 44 },
   Eye { top: 44, bottom: 60 },
-  Eye { top: 16, bottom: 32 },
+  Eye { top: 20, bottom: 36 },
   Eye { top: 36, bottom: 48 },
-  Eye { top: 12, bottom: 24 },
+  Eye { top: 16, bottom: 28 },
   Eye { top: 40, bottom: 52 },
   Eye { top: 24, bottom: 32 },
 ]

@@ -1,6 +1,7 @@
 // Ways of playing, for the tests to share.
 import ./game { Attempt, Game }
 import ./hand { Direction }
+import ./needles
 
 // Returns the key that moves `aim` toward `target`, or none if it's as near as it can get.
 pub fn steering_toward(aim: Int, target: Int) -> Direction? {
@@ -22,7 +23,11 @@ pub fn expert_steering(state: Game) -> Direction? {
 
 pub fn no_steering(_state: Game) -> Direction? { none }
 
-pub fn steering_up(_state: Game) -> Direction? { :up }
+// This heads for whichever edge is farther from the eye, so it always misses.
+pub fn steering_away(state: Game) -> Direction? {
+  eye = try state.next_eye()
+  if eye.middle() < needles.view_height / 2 { :down } else { :up }
+}
 
 // Plays until the tip reaches a needle. Returns none if the game ends first.
 pub fn attempt(edit state: Game, steering: fn(Game) -> Direction?) -> Attempt? {

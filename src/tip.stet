@@ -4,6 +4,9 @@ import ./needles { Eye }
 // How far outward a fiber bends when it hits metal.
 pub const bend_per_strike = 4
 
+// How far back toward its lane a twist brings a bent fiber.
+pub const gather_per_twist = 2
+
 pub type Side = upper | lower
 
 // Fibers lie side by side in lanes, which are counted outward from the thread's axis. `bend` is how
@@ -86,4 +89,16 @@ pub fn Tip.push_at(edit self, eye: Eye, axis: Int) -> Size {
   lane = @fibers.count(fiber => fiber.side == side)
   @fibers.push(Fiber { side, lane, bend: outermost.bend + bend_per_strike })
   struck.size
+}
+
+pub fn Tip.has_bent_fibers(self) -> Bool { @fibers.any(fiber => fiber.bend > 0) }
+
+// Twists the tip once. That can't merge fibers, so it never gets narrower than their number.
+pub fn Tip.gather(edit self) {
+  claim @fibers.size == (old @fibers).size and @width() <= (old self).width()
+  claim every i, was in old @fibers {
+    if was.bend > 0 { @fibers[i].reach() < was.reach() } else { @fibers[i] == was }
+  }
+
+  for edit fiber in @fibers { fiber.bend = max(fiber.bend - gather_per_twist, 0) }
 }

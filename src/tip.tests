@@ -35,3 +35,19 @@ test "after a miss, the aim that would have worked is a miss too" {
   _ = tip.push_at(eye, 22)
   expect tip.push_at(eye, 23) == 2
 }
+
+test "each twist gathers the bent fibers by two dots" {
+  var tip = Tip.fresh()
+  _ = tip.push_at(eye, 22)
+  tip.gather()
+  expect tip.heights(22) == [16, 17, 20, 21, 22, 23, 24]
+  tip.gather()
+  expect tip.heights(22) == [18, 19, 20, 21, 22, 23, 24] and not tip.has_bent_fibers()
+}
+
+test "a tip that's fully twisted is one dot wide for each fiber" (axes: List<needles.Height>) {
+  var tip = Tip.fresh()
+  for axis in axes { _ = tip.push_at(eye, axis) }
+  while tip.has_bent_fibers() { tip.gather() }
+  expect tip.width() == tip.fibers.size
+}
