@@ -35,6 +35,8 @@ pub type Game {
   pub readonly threaded: Threaded = 0,
   // How far the tip is from the next needle.
   pub readonly gap: Gap = run_up,
+  // The height at which the tip went through the last eye.
+  pub readonly entry_height: Int = 0,
   pub readonly is_backing_off: Bool = false,
   pub readonly twist_ticks_left: Size = 0,
   pub readonly length_cm: Centimeters = full_length_cm,
@@ -168,6 +170,7 @@ pub fn Game.tick(edit self) -> Attempt? {
   }
 
   @threaded += 1
+  @entry_height = @hand.height()
   @gap = needle_spacing
   :threaded
 }

@@ -10,6 +10,9 @@ const blank_braille = 0x2800
 // The bit for each dot of a braille character, by its column and then its row.
 const braille_bits: [[u8; dots_down]; dots_across] = [[1, 2, 4, 64], [8, 16, 32, 128]]
 
+// Dots cast this on a solid shape, since they'd be hard to see against a bright one.
+const shadow: Color = :numbered(239)
+
 data Cell { upper: Color? = none, lower: Color? = none, dots: u8 = 0, ink: Color = :usual }
 
 pub type Picture { columns: Size, rows: Size, backdrop: Color, cells: List<Cell> }
@@ -53,7 +56,7 @@ pub fn Picture.background_dot(edit self, x: Int, y: Int, color: Color) {
 fn Cell.look(self, backdrop: Color) -> (Char, Style) {
   if @dots != 0 {
     braille = Char.of(blank_braille + u32(@dots)) else panic("braille has all 256 patterns")
-    background = if @upper == @lower { @upper else backdrop } else { backdrop }
+    background = if @upper is none or @lower is none { backdrop } else { shadow }
     return (braille, Style { color: @ink, background, bold: true })
   }
 

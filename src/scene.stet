@@ -1,0 +1,178 @@
+// The view through the magnifying glass: the needles, and the thread on its way through them.
+//
+// Positions along the row are in dots from where the thread begins, which is one spacing before the
+// first needle.
+import extra/tui { Color, Frame }
+import ./game { Game, needle_spacing, run_up }
+import ./hand
+import ./needles { Eye }
+import ./picture { Picture, dots_across, dots_down }
+import ./tip { Fiber }
+
+pub const columns = 80
+pub const rows = needles.view_height / dots_down
+
+// How much is in view to the left of the last needle that was threaded.
+const left_margin = 12
+
+// The fibers fan out over this much of the thread's end.
+const tip_length = 18
+const thread_radius = 3
+
+const felt: Color = :numbered(233)
+const chalk: Color = :numbered(67)
+const light_ply: Color = :numbered(210)
+const dark_ply: Color = :numbered(203)
+const bent_fiber: Color = :numbered(227)
+
+// A needle's shades of gray, from its left edge to its right.
+const steel: [u8; 11] = [244, 252, 231, 254, 251, 249, 247, 245, 243, 241, 239]
+const needle_radius = steel.size / 2
+
+// The picture, and the position along the row of its left edge.
+type Scene { picture: Picture, left: Int }
+
+pub fn draw(edit frame: Frame, left: Int, top: Int, state: Game) {
+  var scene = Scene { picture: Picture.new(columns, rows, felt), left: camera(state) }
+
+  // The thread passes in front of each needle's left side, and behind its right.
+  scene.draw_needles(-needle_radius, 0)
+  scene.draw_thread(state)
+  scene.draw_needles(1, needle_radius)
+  if state.outcome() is none { scene.draw_guides(state) }
+  scene.picture.put_on(edit frame, left, top)
+}
+
+fn needle_x(index: Int) -> Int { (index + 1) * needle_spacing }
+
+fn tip_x(state: Game) -> Int { needle_x(state.threaded) - state.gap }
+
+// Goes smoothly from `from` to `to` as `done` goes from 0 to `total`, and then stays there.
+fn ease(from: Int, to: Int, done: Int, total: Int) -> Int {
+  if done >= total { return to }
+  if done <= 0 { return from }
+  cube = total * total * total
+  from + ((to - from) * done * done * (3 * total - 2 * done) + cube / 2).floor_div(cube)
+}
+
+// Eases from one value to another while the tip is leaving the needle that it has just threaded.
+fn while_leaving(state: Game, from: Int, to: Int) -> Int {
+  ease(from, to, needle_spacing - state.gap, needle_spacing - run_up)
+}
+
+// The camera pans by whole cells, so that a needle keeps its shape.
+fn camera(state: Game) -> Int {
+  x = while_leaving(state, needle_x(state.threaded - 2), needle_x(state.threaded - 1)) - left_margin
+  x - x.floor_mod(dots_across)
+}
+
+// Returns how many columns the needle extends to each side of its middle, at this height.
+fn half_width(eye: Eye, y: Int) -> Int {
+  if y < eye.top {
+    return min(2 + y.isqrt() / 2 + y / 8, if y < eye.top - 6 { 4 } else { 5 })
+  }
+
+  match y - eye.bottom {
+    below if below < 4 => 5
+    below if below < 10 => 4
+    below if below < 20 => 3
+    else => 2
+  }
+}
+
+// The eye's corners are rounded, but its middle column is exactly the opening that the rules use.
+fn is_in_opening(eye: Eye, column: Int, y: Int) -> Bool {
+  if column.abs() <= 1 { return eye.admits(y) }
+  column.abs() == 2 and eye.top + 2 <= y < eye.bottom - 2
+}
+
+// Draws some columns of every needle. They're counted from the needle's middle.
+fn Scene.draw_needles(edit self, first_column: Int, last_column: Int) {
+  for index, eye in needles.eyes {
+    for y in 0..needles.view_height by 2 {
+      radius = half_width(eye, y)
+      for column in max(first_column, -radius)..=min(last_column, radius) {
+        if is_in_opening(eye, column, y) { continue }
+        shade = steel[needle_radius + column * needle_radius / radius]
+        @picture.block(needle_x(index) + column * dots_across - @left, y, :numbered(shade))
+      }
+    }
+  }
+}
+
+// Returns the height at which the thread lies in a needle that's been threaded. In the latest one,
+// it settles from where it went in to the middle of the eye.
+fn resting_height(state: Game, index: Int) -> Int {
+  if index < 0 { return needles.view_height / 2 }
+  middle = needles.eyes[index].middle()
+  if index == state.threaded - 1 {
+    while_leaving(state, state.entry_height, middle)
+  } else {
+    middle
+  }
+}
+
+// Returns the height of the thread's axis at `x`. It curves from eye to eye, and on to the hand.
+fn axis_at(state: Game, x: Int) -> Int {
+  behind = min(x.floor_div(needle_spacing), state.threaded) - 1
+  from = resting_height(state, behind)
+  along = x - needle_x(behind)
+  if behind < state.threaded - 1 {
+    return ease(from, resting_height(state, behind + 1), along, needle_spacing)
+  }
+
+  to = while_leaving(state, from, state.hand.height())
+  ease(from, to, along, tip_x(state) - needle_x(behind))
+}
+
+fn Scene.draw_thread(edit self, state: Game) {
+  end = tip_x(state)
+  for x in @left..end - tip_length {
+    axis = axis_at(state, x)
+    for across in 0..2 * thread_radius {
+      // Slanted gaps and shades show the plies, which move along with the tip.
+      ply = (end - x + across).floor_mod(12)
+      if ply % 6 == 0 { continue }
+      @picture.dot(
+        x - @left,
+        axis - thread_radius + across,
+        if ply < 6 { light_ply } else { dark_ply },
+      )
+    }
+  }
+
+  // Bent fibers go last, so that their color shows.
+  for fiber in state.tip.fibers.sorted_by(fiber => fiber.bend) { @draw_fiber(state, fiber) }
+}
+
+// A fiber leaves the body of the thread, and curls out to where the rules have its end.
+fn Scene.draw_fiber(edit self, state: Game, fiber: Fiber) {
+  root = Fiber { side: fiber.side, lane: min(fiber.lane, thread_radius - 1) }
+  spread = fiber.height(0) - root.height(0)
+  start = tip_x(state) - tip_length
+  var last_y = root.height(axis_at(state, start))
+  for along in 0..=tip_length {
+    curl = spread * along * along / (tip_length * tip_length)
+    y = root.height(axis_at(state, start + along)) + curl
+    color = if fiber.bend > 0 and curl != 0 { bent_fiber } else { light_ply }
+    for joined in min(last_y, y)..=max(last_y, y) {
+      @picture.dot(start + along - (if joined == y { 0 } else { 1 }) - @left, joined, color)
+    }
+
+    last_y = y
+  }
+}
+
+// A dotted line shows where the hand is aimed. A chalk mark stands one period of the tremor before
+// the needle, so the tip will swing at the needle just as it does there.
+fn Scene.draw_guides(edit self, state: Game) {
+  needle = needle_x(state.threaded)
+  for x in needle - run_up..=needle by 4 {
+    if x <= tip_x(state) { continue }
+    for y in state.hand.aim - 1..=state.hand.aim { @picture.background_dot(x - @left, y, chalk) }
+  }
+
+  for y in 0..needles.view_height by 2 {
+    @picture.background_dot(needle - hand.tremor_period - @left, y, chalk)
+  }
+}
