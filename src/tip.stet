@@ -1,9 +1,6 @@
 // The tip of the thread: its fibers, and what a needle does to them.
 import ./needles { Eye }
 
-// How far outward a fiber bends when it hits metal.
-pub const bend_per_strike = 4
-
 // How far back toward its lane a twist brings a bent fiber.
 pub const gather_per_twist = 2
 
@@ -23,6 +20,10 @@ pub fn Fiber.height(self, axis: Int) -> Int {
     :lower => axis + @reach() - 1
   }
 }
+
+// Returns how far outward a fiber bends when it hits metal. Outer ones bend more, so they fan
+// apart.
+fn strike_bend(lane: Size) -> Int { 2 + lane }
 
 pub type Tip { pub readonly fibers: List<Fiber> }
   // There's a fiber on each side of the axis, so bending the outermost one widens the tip.
@@ -73,7 +74,7 @@ pub fn Tip.push_at(edit self, eye: Eye, axis: Int) -> Size {
     if is_inside(was, eye, axis) {
       @fibers[i] == was
     } else {
-      @fibers[i].side == was.side and @fibers[i].reach() == was.reach() + bend_per_strike
+      @fibers[i].side == was.side and @fibers[i].reach() > was.reach()
     }
   }
 
@@ -81,13 +82,13 @@ pub fn Tip.push_at(edit self, eye: Eye, axis: Int) -> Size {
   outermost = struck.max_by(fiber => fiber.reach()) else return 0
 
   for edit fiber in @fibers {
-    if not eye.admits(fiber.height(axis)) { fiber.bend += bend_per_strike }
+    if not eye.admits(fiber.height(axis)) { fiber.bend += strike_bend(fiber.lane) }
   }
 
   // The outermost of them also splits, and the new fiber takes the next lane on its side.
   side = outermost.side
   lane = @fibers.count(fiber => fiber.side == side)
-  @fibers.push(Fiber { side, lane, bend: outermost.bend + bend_per_strike })
+  @fibers.push(Fiber { side, lane, bend: outermost.bend + strike_bend(lane) })
   struck.size
 }
 

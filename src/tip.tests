@@ -15,19 +15,19 @@ test "a tip that just clears either rim goes through untouched" {
 test "one fiber on the top rim is a miss, and only that one bends and splits" {
   var tip = Tip.fresh()
   expect tip.push_at(eye, 22) == 1
-  expect tip.heights(22) == [14, 15, 20, 21, 22, 23, 24]
+  expect tip.heights(22) == [13, 15, 20, 21, 22, 23, 24]
 }
 
 test "two fibers on the bottom rim bend downward" {
   var tip = Tip.fresh()
   expect tip.push_at(eye, 31) == 2
-  expect tip.heights(31) == [28, 29, 30, 31, 36, 37, 38]
+  expect tip.heights(31) == [28, 29, 30, 31, 35, 37, 39]
 }
 
 test "a thread that runs straight into metal splays both ways" {
   var tip = Tip.fresh()
   expect tip.push_at(eye, each(5, 60)) == 6
-  expect tip.width() == 15 and tip.fibers.size == 7
+  expect tip.width() == 16 and tip.fibers.size == 7
 }
 
 test "after a miss, the aim that would have worked is a miss too" {
@@ -40,7 +40,9 @@ test "each twist gathers the bent fibers by two dots" {
   var tip = Tip.fresh()
   _ = tip.push_at(eye, 22)
   tip.gather()
-  expect tip.heights(22) == [16, 17, 20, 21, 22, 23, 24]
+  expect tip.heights(22) == [15, 17, 20, 21, 22, 23, 24]
+  tip.gather()
+  expect tip.heights(22) == [17, 19, 20, 21, 22, 23, 24]
   tip.gather()
   expect tip.heights(22) == [18, 19, 20, 21, 22, 23, 24] and not tip.has_bent_fibers()
 }

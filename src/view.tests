@@ -43,9 +43,9 @@ test "after a miss, T twists and S snips" {
   var sitting = Sitting.new()
   sitting.press("j".repeat(11))
   sitting.wait(100)
-  expect sitting.state.game.tip.width() == 15
+  expect sitting.state.game.tip.width() == 16
   sitting.press("t")
-  expect sitting.state.game.tip.width() == 11
+  expect sitting.state.game.tip.width() == 12
   sitting.press("s")
   expect sitting.state.game.tip.width() == 6 and sitting.state.game.length_cm == 75
 }
