@@ -2,20 +2,51 @@
 import ./game { Game }
 import ./hand { Direction }
 
+const notice_ticks = 2 * game.ticks_per_second
+
 pub type Action = steer(Direction) | hold_breath | twist | snip
 
-pub type App { pub readonly game: Game }
+// Something that has just happened, or the reason that a key did nothing.
+pub type Notice =
+  | threaded
+  | missed(fibers_struck: Size)
+  | twisted
+  | nothing_to_twist
+  | snipped
+  | nothing_to_snip
+  | too_short_to_snip
+  | out_of_breath
+
+pub type App { pub readonly game: Game, pub readonly notice: Notice? = none, notice_age: Size = 0 }
 
 pub fn App.new() -> App { App { game: Game.new() } }
+
+fn App.announce(edit self, notice: Notice) { (@notice, @notice_age) = (notice, 0) }
 
 pub fn App.act(edit self, action: Action) {
   if @game.outcome() is not none { return }
   match action {
     :steer(direction) => @game.steer(direction)
-    :hold_breath => _ = @game.hold_breath()
-    :twist => _ = @game.twist()
-    :snip => _ = @game.snip()
+    :hold_breath => {
+      // Space repeats while it's down, which needs no complaint until the breath has run out.
+      if not @game.hold_breath() and @game.hand.breath is :recovering(_) {
+        @announce(:out_of_breath)
+      }
+    }
+    :twist => @announce(if @game.twist() { :twisted } else { :nothing_to_twist })
+    :snip => @announce(match @game.snip() {
+      :cut => :snipped
+      :already_fresh => :nothing_to_snip
+      :too_short => :too_short_to_snip
+    })
   }
 }
 
-pub fn App.tick(edit self) { _ = @game.tick() }
+pub fn App.tick(edit self) {
+  if @notice_age < notice_ticks { @notice_age += 1 } else { @notice = none }
+  match @game.tick() {
+    some(:threaded) => @announce(:threaded)
+    some(:missed(fibers_struck)) => @announce(:missed(fibers_struck))
+    none => {}
+  }
+}

@@ -3,6 +3,7 @@ import extra/term_ui as ui
 import extra/tui { Key }
 import ./app { Action, App }
 import ./game
+import ./gauges
 import ./scene
 
 const tick_time = 1s / game.ticks_per_second
@@ -27,5 +28,8 @@ pub fn show(edit state: App) {
 
   if ui.is_pressed(:char('q')) or ui.is_pressed(:char('Q')) { ui.quit() }
   if ui.every("tick", tick_time) { state.tick() }
-  ui.canvas((edit frame) => scene.draw(edit frame, 0, 0, state.game))
+  ui.canvas((edit frame) => {
+    scene.draw(edit frame, 0, gauges.rows_above, state.game)
+    gauges.draw(edit frame, state)
+  })
 }

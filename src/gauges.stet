@@ -1,0 +1,142 @@
+// The lines above and below the scene: progress, the clock, advice, gauges and the keys. They use
+// the terminal's own colors, so they suit a light one too.
+import extra/tui { Color, Frame, Run, Style }
+import ./app { App, Notice }
+import ./game { Game }
+import ./hand { Hand }
+import ./needles
+import ./scene
+
+pub const rows_above = 1
+pub const rows_below = 5
+
+const bar_width = 18
+const hurry_seconds = 15
+const right_column = 39
+
+const key_help = [
+  ("↑↓", "steer"),
+  ("Space", "hold breath"),
+  ("T", "twist"),
+  ("S", "snip"),
+  ("Q", "quit"),
+]
+
+pub fn draw(edit frame: Frame, state: App) {
+  current = state.game
+  frame.put_row(1, 0, progress(current))
+  frame.put_row(right_column, 0, clock(current))
+  frame.put_row(68, 0, [label("Score "), strong("{current.score()}".pad_start(4), :usual)])
+
+  below = rows_above + scene.rows
+  message = if state.notice is some(notice) { announcement(notice) } else { advice(current) }
+  frame.put_row(1, below, [message])
+  frame.put_row(1, below + 2, breath_gauge(current.hand))
+  frame.put_row(right_column, below + 2, tremor_trace(current.hand))
+  frame.put_row(1, below + 3, thread_gauge(current))
+  frame.put_row(right_column, below + 3, tip_gauge(current))
+  frame.put_row(1, below + 4, key_help.flat_map(((key, use)) => [
+    strong(key, :usual),
+    label(" {use}   "),
+  ]))
+}
+
+fn label(text: Str) -> Run { Run { text, style: Style { dim: true } } }
+
+fn colored(text: Str, color: Color) -> Run { Run { text, style: Style { color } } }
+
+fn strong(text: Str, color: Color) -> Run { Run { text, style: Style { color, bold: true } } }
+
+fn progress(current: Game) -> List<Run> {
+  [
+    label("Needles "),
+    strong("ϕ".repeat(current.threaded), :green),
+    label("│".repeat(needles.count - current.threaded)),
+    strong(" {current.threaded}/{needles.count}", :usual),
+  ]
+}
+
+fn clock(current: Game) -> List<Run> {
+  seconds = current.ticks_left.ceil_div(game.ticks_per_second)
+  color: Color = if seconds <= hurry_seconds { :red } else { :usual }
+  [label("Shop opens in "), strong("{seconds / 60}:{(seconds % 60).zero_pad(2)}", color)]
+}
+
+fn announcement(notice: Notice) -> Run {
+  match notice {
+    :threaded => strong("Through!", :green)
+    :missed(count) => strong(
+      "{count.with_noun("fiber", "fibers")} hit the rim and splayed. Twist or snip to narrow the tip.",
+      :red,
+    )
+    :twisted => colored("You roll the tip between your fingers.", :yellow)
+    :nothing_to_twist => colored("The tip is as tight as twisting can make it.", :usual)
+    :snipped => colored("Snip! A fresh tip, for {game.snip_cm} cm of thread.", :yellow)
+    :nothing_to_snip => colored("The tip is fresh, so there's nothing to snip.", :usual)
+    :too_short_to_snip => colored("The thread is too short to snip again.", :red)
+    :out_of_breath => colored("You're still catching your breath.", :usual)
+  }
+}
+
+fn advice(current: Game) -> Run {
+  eye = current.next_eye() else return label("")
+  if current.tip.fibers.size > eye.size() {
+    strong("There are too many fibers for this eye. Only a snip will do.", :red)
+  } else if current.tip.width() > eye.size() {
+    strong("The tip is wider than this eye. Twist it!", :yellow)
+  } else if current.threaded % 2 == 0 {
+    label("The tip will swing at the needle just as it does at the chalk line.")
+  } else {
+    label("A breath only lasts a second, so hold it just before the eye.")
+  }
+}
+
+fn bar(title: Str, amount: Int, full: Int, color: Color, note: Str) -> List<Run> {
+  filled = (amount * bar_width).ceil_div(full)
+  [
+    label(title.pad_end(8)),
+    colored("━".repeat(filled), color),
+    label("╌".repeat(bar_width - filled)),
+    colored(" {note}", color),
+  ]
+}
+
+fn breath_gauge(steadying: Hand) -> List<Run> {
+  match steadying.breath {
+    :ready => bar("Breath", 1, 1, :cyan, "ready")
+    :held(left) => bar("Breath", left, hand.hold_ticks, :green, "holding")
+    :recovering(left) =>
+      bar("Breath", hand.recovery_ticks - left, hand.recovery_ticks, :blue, "panting")
+  }
+}
+
+fn thread_gauge(current: Game) -> List<Run> {
+  bar("Thread", current.length_cm, game.full_length_cm, :red, "{current.length_cm} cm")
+}
+
+// Draws the whole pattern, two ticks to a cell, and picks out where the hand is in it.
+fn tremor_trace(trembling: Hand) -> List<Run> {
+  levels = ["▁", "▂", "▃", "▄", "▅", "▆", "▇", "█"]
+  var runs: List<Run> = [label("Tremor  ")]
+  for phase in 0..hand.tremor_period by 2 {
+    level =
+      levels[(hand.max_tremor - hand.pattern[phase]) * levels.size / (2 * hand.max_tremor + 1)]
+    runs.push(if phase / 2 == trembling.phase / 2 { strong(level, :cyan) } else { label(level) })
+  }
+
+  runs
+}
+
+fn tip_gauge(current: Game) -> List<Run> {
+  width = current.tip.width()
+  var runs: List<Run> = [
+    label("Tip     "),
+    colored("{current.tip.fibers.size} fibers, {width} wide", :usual),
+  ]
+  if current.next_eye() is some(eye) {
+    runs.push(label("   Eye "))
+    runs.push(strong("{eye.size()}", if width > eye.size() { :red } else { :green }))
+  }
+
+  runs
+}
