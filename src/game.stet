@@ -62,6 +62,9 @@ pub fn Game.outcome(self) -> Outcome? {
   none
 }
 
+// After the last needle the clock stops, but the thread still has to be drawn clear of the eye.
+pub fn Game.is_pulling_through(self) -> Bool { @next_eye() is none and @gap > run_up }
+
 // The last piece can't be cut, since there would be no thread left to hold.
 pub fn Game.snips_left(self) -> Int { (@length_cm - 1) / snip_cm }
 
@@ -144,6 +147,7 @@ pub fn Game.tick(edit self) -> Attempt? {
       and @hand.phase == ((old @hand).phase + 1) % hand.tremor_period
   }
 
+  if @is_pulling_through() { @gap -= 1 }
   if @outcome() is not none { return none }
   @ticks_left -= 1
   @hand.tick()

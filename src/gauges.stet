@@ -19,6 +19,7 @@ const key_help = [
   ("Space", "hold breath"),
   ("T", "twist"),
   ("S", "snip"),
+  ("P", "pause"),
   ("Q", "quit"),
 ]
 
@@ -30,7 +31,7 @@ pub fn draw(edit frame: Frame, state: App) {
 
   below = rows_above + scene.rows
   message = if state.notice is some(notice) { announcement(notice) } else { advice(current) }
-  frame.put_row(1, below, [message])
+  if state.stage is :playing { frame.put_row(1, below, [message]) }
   frame.put_row(1, below + 2, breath_gauge(current.hand))
   frame.put_row(right_column, below + 2, tremor_trace(current.hand))
   frame.put_row(1, below + 3, thread_gauge(current))

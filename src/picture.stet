@@ -69,9 +69,9 @@ fn Cell.look(self, backdrop: Color) -> (Char, Style) {
   }
 }
 
-pub fn Picture.put_on(self, edit frame: Frame, left: Int, top: Int) {
+pub fn Picture.put_on(self, edit frame: Frame, top: Int) {
   for index, cell in @cells {
     (char, style) = cell.look(@backdrop)
-    frame.put(left + index % @columns, top + index / @columns, "{char}", style)
+    frame.put(index % @columns, top + index / @columns, "{char}", style)
   }
 }

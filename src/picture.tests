@@ -2,7 +2,7 @@
 fn drawn(draw: fn(edit Picture)) -> Text {
   var picture = Picture.new(3, 1, :usual), frame = Frame.new((3, 1))
   draw(edit picture)
-  picture.put_on(edit frame, 0, 0)
+  picture.put_on(edit frame, 0)
   frame.text().trim_end()
 }
 

@@ -32,7 +32,7 @@ const needle_radius = steel.size / 2
 // The picture, and the position along the row of its left edge.
 type Scene { picture: Picture, left: Int }
 
-pub fn draw(edit frame: Frame, left: Int, top: Int, state: Game) {
+pub fn draw(edit frame: Frame, top: Int, state: Game) {
   var scene = Scene { picture: Picture.new(columns, rows, felt), left: camera(state) }
 
   // The thread passes in front of each needle's left side, and behind its right.
@@ -40,7 +40,7 @@ pub fn draw(edit frame: Frame, left: Int, top: Int, state: Game) {
   scene.draw_thread(state)
   scene.draw_needles(1, needle_radius)
   if state.outcome() is none { scene.draw_guides(state) }
-  scene.picture.put_on(edit frame, left, top)
+  scene.picture.put_on(edit frame, top)
 }
 
 fn needle_x(index: Int) -> Int { (index + 1) * needle_spacing }

@@ -3,7 +3,7 @@ import ./players
 // Returns the character in each row of the column where the next needle's middle is.
 fn needle_column(state: Game) -> List<Char> {
   var frame = Frame.new((columns, rows))
-  draw(edit frame, 0, 0, state)
+  draw(edit frame, 0, state)
   frame.text().lines().map(line => line.pad_end(columns).char_list()[68])
 }
 

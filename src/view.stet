@@ -1,20 +1,27 @@
 // What the screen shows, and what each key does.
 import extra/term_ui as ui
-import extra/tui { Key }
+import extra/tui { Frame, Key }
 import ./app { Action, App }
+import ./cards
 import ./game
 import ./gauges
 import ./scene
 
 const tick_time = 1s / game.ticks_per_second
 
+// The game's screen has a fixed size, and sits in the middle of a larger terminal.
+const columns = scene.columns
+const rows = gauges.rows_above + scene.rows + gauges.rows_below
+
 table action_for(key: Key) -> Action? {
-  :up or :char('k' | 'K')   => :steer(:up)
-  :down or :char('j' | 'J') => :steer(:down)
-  :char(' ')                => :hold_breath
-  :char('t' | 'T')          => :twist
-  :char('s' | 'S')          => :snip
-  else                      => none
+  :up or :char('k' | 'K')     => :move(:steer(:up))
+  :down or :char('j' | 'J')   => :move(:steer(:down))
+  :char(' ')                  => :move(:hold_breath)
+  :char('t' | 'T')            => :move(:twist)
+  :char('s' | 'S')            => :move(:snip)
+  :escape or :char('p' | 'P') => :toggle_pause
+  :enter                      => :begin
+  else                        => none
 }
 
 // This runs again after every key or timer, so it changes the state only inside a handler.
@@ -27,9 +34,30 @@ pub fn show(edit state: App) {
   })
 
   if ui.is_pressed(:char('q')) or ui.is_pressed(:char('Q')) { ui.quit() }
-  if ui.every("tick", tick_time) { state.tick() }
-  ui.canvas((edit frame) => {
-    scene.draw(edit frame, 0, gauges.rows_above, state.game)
-    gauges.draw(edit frame, state)
+  ui.with_size((columns_available, rows_available) => {
+    fits = columns_available >= columns and rows_available >= rows
+    if state.stage is :playing and ui.every("tick", tick_time) {
+      if fits { state.tick() } else { state.pause() }
+    }
+
+    if fits {
+      ui.canvas((edit frame) => {
+        frame.put_frame(
+          (columns_available - columns) / 2,
+          (rows_available - rows) / 2,
+          screen(state),
+        )
+      })
+    } else {
+      ui.text("Please enlarge the terminal to {columns} by {rows}, or press Q to quit.")
+    }
   })
+}
+
+fn screen(state: App) -> Frame {
+  var frame = Frame.new((columns, rows))
+  scene.draw(edit frame, gauges.rows_above, state.game)
+  gauges.draw(edit frame, state)
+  cards.draw(edit frame, 2 * gauges.rows_above + scene.rows, state)
+  frame
 }

@@ -1,9 +1,17 @@
+import ./players
+
 // A Session runs the view with no terminal.
 type Sitting { state: App, session: ui.Session }
 
 fn Sitting.new() -> Sitting {
   var sitting = Sitting { state: App.new(), session: ui.Session.new((80, 24)) }
   _ = sitting.screen()
+  sitting
+}
+
+fn Sitting.playing() -> Sitting {
+  var sitting = Sitting.new()
+  sitting.press("\r")
   sitting
 }
 
@@ -30,7 +38,7 @@ fn Sitting.wait(edit self, ticks: Size) {
 }
 
 test "the arrows steer, and so do K and J" {
-  var sitting = Sitting.new()
+  var sitting = Sitting.playing()
   sitting.press("\x1b[A\x1b[Ak")
   expect sitting.state.game.hand.aim == 30
   sitting.press("\x1b[BJ")
@@ -38,14 +46,14 @@ test "the arrows steer, and so do K and J" {
 }
 
 test "the thread advances 25 dots a second, and Space holds a breath" {
-  var sitting = Sitting.new()
+  var sitting = Sitting.playing()
   sitting.wait(25)
   sitting.press(" ")
   expect sitting.state.game.gap == 75 and sitting.state.game.hand.breath == :held(25)
 }
 
 test "after a miss, T twists and S snips" {
-  var sitting = Sitting.new()
+  var sitting = Sitting.playing()
   sitting.press("j".repeat(11))
   sitting.wait(100)
   expect sitting.shows(["6 fibers hit the rim", "7 fibers, 16 wide", "0/12"])
@@ -56,7 +64,7 @@ test "after a miss, T twists and S snips" {
 }
 
 test "threading a needle shows in the count, the score and the next eye's size" {
-  var sitting = Sitting.new()
+  var sitting = Sitting.playing()
   expect sitting.shows(["0/12", "Shop opens in 2:00", "Score   90", "Eye 28"])
   sitting.press("kk")
   sitting.wait(100)
@@ -64,7 +72,7 @@ test "threading a needle shows in the count, the score and the next eye's size" 
 }
 
 test "a key that does nothing says why, for two seconds" {
-  var sitting = Sitting.new()
+  var sitting = Sitting.playing()
   (key, reason) = each(("t", "as tight as twisting can make it"), ("s", "nothing to snip"))
   sitting.press(key)
   sitting.wait(50)
@@ -74,7 +82,7 @@ test "a key that does nothing says why, for two seconds" {
 }
 
 test "the gauge follows a breath, and Space only complains once it has run out" {
-  var sitting = Sitting.new()
+  var sitting = Sitting.playing()
   expect sitting.shows(["ready"])
   sitting.press("  ")
   expect sitting.shows(["holding"]) and not sitting.shows(["catching your breath"])
@@ -84,7 +92,7 @@ test "the gauge follows a breath, and Space only complains once it has run out" 
 }
 
 test "the advice says whether a twist will be enough" {
-  var sitting = Sitting.new()
+  var sitting = Sitting.playing()
   sitting.press("j".repeat(11))
   while sitting.state.game.tip.width() <= 28 { sitting.wait(1) }
   sitting.wait(51)
@@ -93,4 +101,68 @@ test "the advice says whether a twist will be enough" {
   while sitting.state.game.tip.fibers.size <= 28 { sitting.state.tick() }
   sitting.wait(51)
   expect sitting.shows(["Only a snip will do"])
+}
+
+test "nothing happens until Enter is pressed" {
+  var sitting = Sitting.new()
+  sitting.press("k tsp")
+  sitting.wait(10)
+  expect sitting.shows(["Press Enter to begin"]) and sitting.state.game == game.Game.new()
+}
+
+test "a pause stops the clock and the keys" {
+  var sitting = Sitting.playing()
+  sitting.wait(10)
+  before = sitting.state.game
+  sitting.press("pk ")
+  sitting.wait(10)
+  expect sitting.shows(["Paused"]) and sitting.state.game == before
+  sitting.press(each("p", "\r"))
+  sitting.wait(1)
+  expect sitting.state.game.gap == before.gap - 1
+}
+
+test "a terminal that's too small pauses the game" {
+  var sitting = Sitting.playing()
+  sitting.session.resize(each((79, 24), (80, 23)))
+  expect sitting.shows(["enlarge the terminal to 80 by 24"])
+  sitting.wait(10)
+  sitting.session.resize((120, 40))
+  expect sitting.shows(["Paused", "Q quit"]) and sitting.state.game == game.Game.new()
+}
+
+test "the results add up, and Enter starts afresh but keeps the best score" {
+  var sitting = Sitting.playing()
+  while sitting.state.stage is :playing {
+    if players.expert_steering(sitting.state.game) is some(direction) {
+      sitting.press(if direction is :up { "k" } else { "j" })
+    }
+
+    sitting.wait(1)
+  }
+
+  expect sitting.shows([
+    "All twelve!",
+    "12 of 12 needles         1200",
+    "Score                    1290",
+  ])
+  sitting.press("\r")
+  expect sitting.state.game == game.Game.new()
+
+  sitting.press("j".repeat(11))
+  for _ in 0..3000 { sitting.state.tick() }
+  expect sitting.shows(["the shop is open", "0:00", "0 of 12", "Best this sitting        1290"])
+}
+
+test "any keys at any size leave a screen that can be drawn and quit" (steps: [(u8, u8); 40]) {
+  keys = ["\r", "k", "j", " ", "t", "s", "p", "x"]
+  var sitting = Sitting.playing()
+  for (key, ticks) in steps {
+    sitting.press(keys[key % keys.size])
+    for _ in 0..ticks { sitting.state.tick() }
+    if key >= 240 { sitting.session.resize((ticks, key - 240 + ticks % 20)) }
+  }
+
+  sitting.press("q")
+  expect sitting.session.has_quit()
 }

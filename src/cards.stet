@@ -1,0 +1,77 @@
+// The cards that are laid over the scene before a game, during a pause and at the end.
+import extra/tui { Frame, Run, Style }
+import ./app { App }
+import ./game { Outcome }
+import ./needles
+
+const padding = 2
+
+const plain = Style { color: :numbered(236), background: :numbered(230) }
+const heading = Style { ..plain, color: :numbered(124), bold: true }
+
+// A card's lines are between its title and the prompt for the next key.
+data Card { title: Text, lines: List<Text>, prompt: Text }
+
+// Draws the card that this stage has, if any, in the middle of the frame's first `rows` rows.
+pub fn draw(edit frame: Frame, rows: Int, state: App) {
+  card = match state.stage {
+    :introduction => introduction()
+    :playing => return
+    :paused => Card { title: "Paused", lines: ["The shop can wait."], prompt: "Press P to go on" }
+    :results(outcome) => results(state, outcome)
+  }
+
+  var runs: List<Run> = [line(""), Run { text: card.title, style: heading }, line("")]
+  runs.append(card.lines.map(text => line(text)))
+  runs.extend([line(""), Run { text: card.prompt, style: heading }, line("")])
+
+  width = runs.map(run => run.text.char_count()).max() else panic("a card has a title")
+  left = (frame.columns - width) / 2
+  top = (rows - runs.size + 1) / 2
+  for row, run in runs {
+    frame.put(left - padding, top + row, " ".repeat(width + 2 * padding), plain)
+    frame.put(left, top + row, run.text, run.style)
+  }
+}
+
+fn line(text: Str) -> Run { Run { text, style: plain } }
+
+fn introduction() -> Card {
+  Card {
+    title: "THROUGH THE NEEDLE'S EYE",
+    lines: [
+      "Thread a dozen needles before the shop opens.",
+      "Every fiber has to pass inside the eye, and",
+      "any that hit the rim will splay.",
+      "",
+      "↑ ↓    Steer. The tremor repeats, so learn it.",
+      "Space  Hold your breath, for one calm second.",
+      "T      Twist bent fibers back in. Costs time.",
+      "S      Snip for a fresh tip. Costs {game.snip_cm} cm.",
+    ],
+    prompt: "Press Enter to begin",
+  }
+}
+
+table verdict(outcome: Outcome) -> Str {
+  :all_threaded => "All twelve! The tailor is delighted."
+  :shop_opened  => "The bell rings, and the shop is open."
+  :too_frayed   => "Too frayed to fit, and too short to snip."
+}
+
+fn results(state: App, outcome: Outcome) -> Card {
+  ended = state.game
+  Card {
+    title: verdict(outcome),
+    lines: [
+      tally("{ended.threaded} of {needles.count} needles", ended.threaded * game.points_per_needle),
+      tally("{ended.length_cm} cm of thread left", ended.length_cm),
+      tally("Score", ended.score()),
+      "",
+      tally("Best this sitting", state.best_score),
+    ],
+    prompt: "Press Enter to try again, or Q to quit",
+  }
+}
+
+fn tally(what: Str, points: Int) -> Text { what.pad_end(24) + "{points}".pad_start(5) }
