@@ -95,3 +95,32 @@ test "a fresh tip can be steered into every eye, wherever the tremor is" {
 
   expect probe.push_at(eye, steered.height()) == 0
 }
+
+// Aims at the middle of each eye, holds a breath just before it, and mends the tip after a miss.
+fn play_carefully(holds_breath: Bool) -> Game {
+  var state = Game.new()
+  while state.outcome() is none {
+    eye = state.next_eye() else panic("the game isn't over")
+    if beginner_steering(state) is some(direction) { state.steer(direction) }
+    if holds_breath and state.gap == 12 and not state.is_backing_off { _ = state.hold_breath() }
+    if state.tip.fibers.size > eye.size() - 2 { _ = state.snip() }
+    _ = state.twist()
+    _ = state.tick()
+  }
+
+  state
+}
+
+test "care and a held breath go a long way, but the last eye takes a knowledge of the tremor" {
+  expect play_carefully(holds_breath: false).threaded == 10
+  expect play_carefully(holds_breath: true).threaded == 11
+}
+
+test "the tip swings at the needle as it did at the chalk line, one period earlier" {
+  var state = Game.new(), at_chalk: Int? = none
+  while state.outcome() is none {
+    if expert_steering(state) is some(direction) { state.steer(direction) }
+    if state.tick() is not none { expect at_chalk.take() == state.hand.tremor() }
+    if state.gap == hand.tremor_period { at_chalk = state.hand.tremor() }
+  }
+}
