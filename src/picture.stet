@@ -64,8 +64,7 @@ fn Cell.look(self, backdrop: Color) -> (Char, Style) {
     (none, none) => (' ', Style { background: backdrop })
     (some(color), none) => ('▀', Style { color, background: backdrop })
     (none, some(color)) => ('▄', Style { color, background: backdrop })
-    (some(color), some(lower)) =>
-      (if color == lower { '█' } else { '▀' }, Style { color, background: lower })
+    (some(color), some(_)) => ('█', Style { color, background: color })
   }
 }
 

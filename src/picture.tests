@@ -34,3 +34,12 @@ test "what falls outside is left out" {
   expect drawn((edit picture) => picture.dot(x, y, :red)) == ""
   expect drawn((edit picture) => picture.block(x, y, :red)) == ""
 }
+
+test "a cell that's filled with two shades is still solid on a terminal with no color" {
+  text = drawn((edit picture) => {
+    picture.block(0, 0, :white)
+    picture.block(0, 2, :blue)
+  })
+
+  expect text == "█"
+}
