@@ -43,10 +43,14 @@ pub type Game {
   pub readonly ticks_left: Size = ticks_to_opening,
 }
   claim @gap > 0 or @is_backing_off
-  // No key threads a needle or moves the clock.
+  // No key threads a needle, or moves the clock or the tremor.
   claim every pub method except [tick] {
-    @threaded == old @threaded and @ticks_left == old @ticks_left
+    @threaded == old @threaded
+      and @ticks_left == old @ticks_left
+      and @hand.phase == (old @hand).phase
   }
+  claim every method except [tick, twist, snip] { @tip.fibers == (old @tip).fibers }
+  claim every method except [tick, hold_breath] { @hand.breath == (old @hand).breath }
   // Only a snip changes the length of the thread.
   claim every method except [snip] { @length_cm == old @length_cm }
 
@@ -80,12 +84,20 @@ pub proof fn needles_count_first(better: Game, worse: Game) {
 
 pub fn Game.steer(edit self, direction: Direction) { @hand.steer(direction) }
 
-pub fn Game.hold_breath(edit self) -> Bool { @hand.hold_breath() }
+pub fn Game.hold_breath(edit self) -> Bool {
+  claim result == ((old @hand).breath is :ready)
+  claim if result { @hand.breath is :held(_) } else { @hand.breath == (old @hand).breath }
+
+  @hand.hold_breath()
+}
 
 // Returns false if there's nothing to gather, and then no time is lost.
 pub fn Game.twist(edit self) -> Bool {
   claim result == (old @tip).has_bent_fibers()
   claim @tip.width() <= (old @tip).width() and @tip.fibers.size == (old @tip).fibers.size
+  claim every i, was in (old @tip).fibers {
+    if was.bend > 0 { @tip.fibers[i].reach() < was.reach() }
+  }
 
   if not @tip.has_bent_fibers() { return false }
   @tip.gather()
@@ -130,14 +142,18 @@ pub fn Game.tick(edit self) -> Attempt? {
   // A miss frays the tip, and nothing else does. It only bends the fibers that were outside the
   // eye.
   claim if result is some(:missed(_)) {
-    @tip.width() > (old @tip).width() and @tip.fibers.size > (old @tip).fibers.size
+    @tip.width() > (old @tip).width() and @tip.fibers.size == (old @tip).fibers.size + 1
   } else {
     @tip.fibers == (old @tip).fibers
   }
 
   claim if result is not none {
     every i, fiber in (old @tip).fibers {
-      (@tip.fibers[i] == fiber) == is_inside(fiber, needles.eyes[old @threaded], @hand.height())
+      if is_inside(fiber, needles.eyes[old @threaded], @hand.height()) {
+        @tip.fibers[i] == fiber
+      } else {
+        @tip.fibers[i].side == fiber.side and @tip.fibers[i].reach() > fiber.reach()
+      }
     }
   }
 
@@ -145,6 +161,11 @@ pub fn Game.tick(edit self) -> Attempt? {
   claim if (old self).outcome() is none {
     @ticks_left == old @ticks_left - 1
       and @hand.phase == ((old @hand).phase + 1) % hand.tremor_period
+  }
+
+  // A held breath runs down for as long as the game goes on.
+  claim if (old self).outcome() is none and @hand.breath is :held(left) {
+    (old @hand).breath is :held(before) and left < before
   }
 
   if @is_pulling_through() { @gap -= 1 }

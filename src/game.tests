@@ -124,3 +124,9 @@ test "the tip swings at the needle as it did at the chalk line, one period earli
     if state.gap == hand.tremor_period { at_chalk = state.hand.tremor() }
   }
 }
+
+test "a needle that's threaded on the last tick counts" {
+  var state = Game { ..Game.new(), threaded: 11, ticks_left: 100 }
+  expect attempt(edit state, expert_steering) == :threaded
+  expect state.ticks_left == 0 and state.outcome() == :all_threaded
+}
