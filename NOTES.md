@@ -12,3 +12,15 @@
 5. The tremor repeats exactly, and holding my breath calms it, but only briefly.
 6. Threading one more needle always scores better than saving thread.
 7. What I see is what counts: the fibers and the eye are drawn where the rules have them.
+
+## Other rules
+- Every game has the same needles and the same tremor. Nothing is saved, so the best score lasts until the program quits.
+- A fresh tip has six fibers. At a miss, outer fibers bend more than inner ones, and the outermost of those that hit splits in two.
+- After a miss, the thread backs off and tries the same needle again. That costs about five seconds, and no thread.
+- A twist gathers each bent fiber by two dots, and holds the thread for about a third of a second. The clock and the tremor go on.
+- A twist with nothing bent, or a snip of a fresh tip, is refused and costs nothing. The last 15 cm can't be snipped.
+- A game ends early if the tip has more fibers than the next eye can hold and there's no snip left.
+- A needle that's threaded on the clock's last tick counts.
+- A terminal doesn't report a key's release, so one press of Space holds a whole breath.
+- Esc pauses too, and so does making the terminal smaller than 80 by 24. In a larger one, the game is centered.
+- The clock counts ticks, 25 a second, so a terminal that can't keep up slows the whole game and doesn't skip any of it.
