@@ -2,7 +2,7 @@
 // knows about the screen or the real clock.
 import ./hand { Direction, Hand }
 import ./needles { Eye }
-import ./tip { Tip, is_inside }
+import ./tip { Tip, is_inside, is_split_off }
 
 pub const ticks_per_second = 25
 pub const ticks_to_opening = 120 * ticks_per_second
@@ -155,6 +155,15 @@ pub fn Game.tick(edit self) -> Attempt? {
         @tip.fibers[i].side == fiber.side and @tip.fibers[i].reach() > fiber.reach()
       }
     }
+  }
+
+  claim if result is some(:missed(_)) {
+    is_split_off(
+      (old @tip).fibers,
+      @tip.fibers[@tip.fibers.size - 1],
+      needles.eyes[old @threaded],
+      @hand.height(),
+    )
   }
 
   // The clock and the tremor keep time together.

@@ -15,6 +15,11 @@ pub fn Fiber.reach(self) -> Int { @lane + @bend + 1 }
 
 // Returns the height of the fiber's end, when the axis runs along the top edge of the dot `axis`.
 pub fn Fiber.height(self, axis: Int) -> Int {
+  // The two innermost lanes touch at the axis. Each further lane, and each dot of bend, is one dot
+  // farther from it.
+  claim if @side is :upper { result == axis - 1 - @lane - @bend }
+  claim if @side is :lower { result == axis + @lane + @bend }
+
   match @side {
     :upper => axis - @reach()
     :lower => axis + @reach() - 1
@@ -25,9 +30,18 @@ pub fn Fiber.height(self, axis: Int) -> Int {
 // apart.
 fn strike_bend(lane: Size) -> Int { 2 + lane }
 
+// Whether the fibers on one side take up as many lanes as there are fibers.
+spec fn fills_its_lanes(fibers: [Fiber], side: Side) -> Bool {
+  lanes = fibers.count(fiber => fiber.side == side)
+  (every fiber in fibers {
+    if fiber.side == side { fiber.lane < lanes }
+  }) and any fiber in fibers { fiber.side == side and fiber.lane == lanes - 1 }
+}
+
 pub type Tip { pub readonly fibers: List<Fiber> }
   // There's a fiber on each side of the axis, so bending the outermost one widens the tip.
   claim @fibers.size >= 2 and @fibers[0].side is :upper and @fibers[1].side is :lower
+  claim fills_its_lanes(@fibers, :upper) and fills_its_lanes(@fibers, :lower)
 
 pub fn Tip.fresh() -> Tip {
   Tip {
@@ -60,6 +74,20 @@ pub spec fn is_inside(fiber: Fiber, eye: Eye, axis: Int) -> Bool {
   eye.top <= fiber.height(axis) and fiber.height(axis) < eye.bottom
 }
 
+// Whether `added` has split from the outermost of the fibers that hit the rim: it's on the same
+// side, and is bent out past where that one was.
+pub spec fn is_split_off(fibers: [Fiber], added: Fiber, eye: Eye, axis: Int) -> Bool {
+  any fiber in fibers {
+    not is_inside(fiber, eye, axis)
+      and added.side == fiber.side
+      and added.bend > fiber.bend
+      and added.reach() > fiber.reach()
+      and every other in fibers {
+        is_inside(other, eye, axis) or other.reach() <= fiber.reach()
+      }
+  }
+}
+
 // Pushes the tip at an eye, and returns how many fibers hit the rim. It goes through if none did.
 pub fn Tip.push_at(edit self, eye: Eye, axis: Int) -> Size {
   claim (result == 0) == every fiber in old @fibers { is_inside(fiber, eye, axis) }
@@ -78,8 +106,27 @@ pub fn Tip.push_at(edit self, eye: Eye, axis: Int) -> Size {
     }
   }
 
+  claim if result > 0 {
+    is_split_off(old @fibers, @fibers[@fibers.size - 1], eye, axis)
+  }
+
+  // A side that hit nothing gains no fiber, and none of its own is bent.
+  claim every i, fiber in @fibers {
+    (i < (old @fibers).size and fiber == (old @fibers)[i])
+      or any was in old @fibers { was.side == fiber.side and not is_inside(was, eye, axis) }
+  }
+
+  claim result == (old @fibers).count(fiber => not is_inside(fiber, eye, axis))
+
   struck = @fibers.filter(fiber => not eye.admits(fiber.height(axis)))
   outermost = struck.max_by(fiber => fiber.reach()) else return 0
+  prove (old @fibers).has(outermost) and not is_inside(outermost, eye, axis)
+  prove every other in old @fibers {
+    is_inside(other, eye, axis) or other.reach() <= outermost.reach()
+  }
+
+  prove struck.size == @fibers.count(fiber => not is_inside(fiber, eye, axis))
+  prove outermost.lane < @fibers.count(fiber => fiber.side == outermost.side)
 
   for edit fiber in @fibers {
     if not eye.admits(fiber.height(axis)) { fiber.bend += strike_bend(fiber.lane) }
@@ -88,7 +135,14 @@ pub fn Tip.push_at(edit self, eye: Eye, axis: Int) -> Size {
   // The outermost of them also splits, and the new fiber takes the next lane on its side.
   side = outermost.side
   lane = @fibers.count(fiber => fiber.side == side)
+  prove lane == (old @fibers).count(fiber => fiber.side == side)
   @fibers.push(Fiber { side, lane, bend: outermost.bend + strike_bend(lane) })
+  prove is_split_off(
+    old @fibers,
+    Fiber { side, lane, bend: outermost.bend + strike_bend(lane) },
+    eye,
+    axis,
+  )
   struck.size
 }
 

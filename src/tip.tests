@@ -53,3 +53,28 @@ test "a tip that's fully twisted is one dot wide for each fiber" (axes: List<nee
   while tip.has_bent_fibers() { tip.gather() }
   expect tip.width() == tip.fibers.size
 }
+
+test "the fiber that splits is the one that reaches farthest, whatever its lane" {
+  var tip = Tip.fresh()
+  _ = tip.push_at(eye, 22)
+  while tip.has_bent_fibers() { tip.gather() }
+  expect tip.push_at(eye, 30) == 1
+
+  // Each side now has four lanes, but only the lower side is bent.
+  expect tip.push_at(eye, 60) == 8
+  expect tip.fibers.last() == Fiber { side: :lower, lane: 4, bend: 11 }
+}
+
+test "if both sides reach as far, the older fiber splits" {
+  var tip = Tip.fresh()
+  _ = tip.push_at(eye, each(5, 60))
+  expect tip.fibers.last() == Fiber { side: :upper, lane: 3, bend: 5 }
+}
+
+test "however often one side hits the rim, the other stays as it was" {
+  (side, axis) = each((Side.upper, 22), (Side.lower, 30))
+  var tip = Tip.fresh()
+  for _ in 0..10 { expect tip.push_at(eye, axis) > 0 }
+  expect tip.fibers.filter(fiber => fiber.side != side)
+    == Tip.fresh().fibers.filter(fiber => fiber.side != side)
+}
