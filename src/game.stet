@@ -53,17 +53,46 @@ pub type Game {
   claim every method except [tick, hold_breath] { @hand.breath == (old @hand).breath }
   // Only a snip changes the length of the thread.
   claim every method except [snip] { @length_cm == old @length_cm }
+  // Nothing brings an ended game back, so no twist or snip could have saved one that's too frayed.
+  claim every method {
+    if (old self).outcome() is some(ending) { @outcome() == ending }
+  }
+  // Only time ends a game.
+  claim every method except [tick] { @outcome() == (old self).outcome() }
 
 pub fn Game.new() -> Game { Game { tip: Tip.fresh(), hand: Hand.new() } }
 
 // Returns the eye that the thread is heading for, or none when they're all threaded.
 pub fn Game.next_eye(self) -> Eye? { needles.eyes.get(@threaded) }
 
+// Whether the tip has more fibers than the next eye is wide, and the thread is too short to snip.
+spec fn Game.is_stuck(self) -> Bool {
+  @threaded < needles.count
+    and @tip.fibers.size > needles.eyes[@threaded].bottom - needles.eyes[@threaded].top
+    and @length_cm <= snip_cm
+}
+
 pub fn Game.outcome(self) -> Outcome? {
+  // A game ends for these three reasons and no other, and gives the first that applies.
+  claim (result is some(:all_threaded)) == (@threaded == needles.count)
+  claim (result is some(:shop_opened)) == (@threaded < needles.count and @ticks_left == 0)
+  claim (result is some(:too_frayed)) == (@is_stuck() and @ticks_left > 0)
+
   eye = @next_eye() else return :all_threaded
   if @ticks_left == 0 { return :shop_opened }
   if @tip.fibers.size > eye.size() and @snips_left() == 0 { return :too_frayed }
   none
+}
+
+// Ending early never costs the player a needle: the tip would miss at every height.
+pub proof fn no_way_through(state: Game, axis: Int) {
+  claim if state.outcome() is some(:too_frayed) {
+    any fiber in state.tip.fibers { not is_inside(fiber, needles.eyes[state.threaded], axis) }
+  }
+
+  if state.threaded < needles.count {
+    tip.fits_by_width(state.tip, needles.eyes[state.threaded], axis)
+  }
 }
 
 // After the last needle the clock stops, but the thread still has to be drawn clear of the eye.
@@ -96,7 +125,11 @@ pub fn Game.twist(edit self) -> Bool {
   claim result == (old @tip).has_bent_fibers()
   claim @tip.width() <= (old @tip).width() and @tip.fibers.size == (old @tip).fibers.size
   claim every i, was in (old @tip).fibers {
-    if was.bend > 0 { @tip.fibers[i].reach() < was.reach() }
+    if was.bend > 0 {
+      @tip.fibers[i].side == was.side and @tip.fibers[i].reach() < was.reach()
+    } else {
+      @tip.fibers[i] == was
+    }
   }
 
   if not @tip.has_bent_fibers() { return false }

@@ -83,6 +83,21 @@ test "the game ends as soon as the tip can never fit" {
   expect state.outcome() == :too_frayed and state.score() == 1115
 }
 
+test "a tip with as many fibers as the last eye is wide can still go through" {
+  var state = with_no_snips_left()
+  while state.threaded < 11 { expect attempt(edit state, expert_steering) == :threaded }
+  for _ in 0..2 { _ = attempt(edit state, steering_away) }
+  while state.twist() {}
+  expect state.tip.width() == 8 and state.outcome() is none
+
+  // Only the height 29 fits. The aim is always even, so it takes a moment when the tremor is odd.
+  var placed = Hand.new()
+  while placed.aim > 20 { placed.steer(:up) }
+  while hand.pattern[placed.phase + 1] != 9 { placed.tick() }
+  var arriving = Game { ..state, hand: placed, gap: 1, is_backing_off: false, twist_ticks_left: 0 }
+  expect arriving.tick() == :threaded and arriving.outcome() == :all_threaded
+}
+
 test "a fresh tip can be steered into every eye, wherever the tremor is" {
   eye = needles.eyes[each(0..needles.count)]
   var steered = Hand.new(), probe = Tip.fresh()

@@ -13,12 +13,20 @@ pub data Fiber { side: Side, lane: Size, bend: Size = 0 }
 // Returns how many dots it is from the axis to this fiber's outer edge.
 pub fn Fiber.reach(self) -> Int { @lane + @bend + 1 }
 
+// The two innermost lanes touch at the axis. Each further lane, and each dot of bend, is one dot
+// farther from it.
+pub spec fn end_height(fiber: Fiber, axis: Int) -> Int {
+  if fiber.side is :upper {
+    axis - 1 - fiber.lane - fiber.bend
+  } else {
+    axis + fiber.lane + fiber.bend
+  }
+}
+
 // Returns the height of the fiber's end, when the axis runs along the top edge of the dot `axis`.
 pub fn Fiber.height(self, axis: Int) -> Int {
-  // The two innermost lanes touch at the axis. Each further lane, and each dot of bend, is one dot
-  // farther from it.
-  claim if @side is :upper { result == axis - 1 - @lane - @bend }
-  claim if @side is :lower { result == axis + @lane + @bend }
+  claim result == end_height(self, axis)
+  claim @reach() == if @side is :upper { axis - result } else { result + 1 - axis }
 
   match @side {
     :upper => axis - @reach()
@@ -68,10 +76,30 @@ fn Tip.reach(self, side: Side) -> Int {
     else panic("each side has a fiber")
 }
 
-pub fn Tip.width(self) -> Int { @reach(:upper) + @reach(:lower) }
+pub fn Tip.width(self) -> Int {
+  // However it's been twisted, a tip is at least a dot wide for each fiber.
+  claim result >= @fibers.size
+  claim if not @has_bent_fibers() { result == @fibers.size }
+
+  prove @fibers.count(fiber => fiber.side == :upper) + @fibers.count(fiber => fiber.side == :lower)
+    == @fibers.size
+  @reach(:upper) + @reach(:lower)
+}
 
 pub spec fn is_inside(fiber: Fiber, eye: Eye, axis: Int) -> Bool {
-  eye.top <= fiber.height(axis) and fiber.height(axis) < eye.bottom
+  eye.top <= end_height(fiber, axis) < eye.bottom
+}
+
+// A tip that's wider than an eye, or has more fibers than the eye is wide, can't go through at any
+// height. Any other tip has a height at which it does.
+pub proof fn fits_by_width(tip: Tip, eye: Eye, axis: Int) {
+  claim if tip.width() > eye.size() or tip.fibers.size > eye.size() {
+    any fiber in tip.fibers { not is_inside(fiber, eye, axis) }
+  }
+
+  claim if tip.width() <= eye.size() {
+    every fiber in tip.fibers { is_inside(fiber, eye, eye.top + tip.reach(:upper)) }
+  }
 }
 
 // Whether `added` has split from the outermost of the fibers that hit the rim: it's on the same
@@ -154,6 +182,8 @@ pub fn Tip.gather(edit self) {
   claim every i, was in old @fibers {
     if was.bend > 0 { @fibers[i].reach() < was.reach() } else { @fibers[i] == was }
   }
+
+  claim every i, was in old @fibers { @fibers[i].side == was.side and @fibers[i].lane == was.lane }
 
   for edit fiber in @fibers { fiber.bend = max(fiber.bend - gather_per_twist, 0) }
 }

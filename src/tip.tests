@@ -78,3 +78,19 @@ test "however often one side hits the rim, the other stays as it was" {
   expect tip.fibers.filter(fiber => fiber.side != side)
     == Tip.fresh().fibers.filter(fiber => fiber.side != side)
 }
+
+test "a tip that's fully twisted fits an eye with a dot for each fiber, and no smaller one" {
+  var tip = Tip.fresh()
+  for axis in [each(22, 30), each(22, 30), each(22, 30)] { _ = tip.push_at(eye, axis) }
+  while tip.has_bent_fibers() { tip.gather() }
+
+  (size, ways_through) = each((8, 0), (9, 1))
+  snug = Eye { top: 30, bottom: 30 + size }
+  var found = 0
+  for axis in 0..needles.view_height {
+    var probe = copy tip
+    if probe.push_at(snug, axis) == 0 { found += 1 }
+  }
+
+  expect tip.fibers.size == 9 and found == ways_through
+}
