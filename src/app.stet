@@ -1,6 +1,7 @@
 // The state of the interface, and what the player can do to it. There are no ports here.
 import ./game { Game, Outcome }
 import ./hand { Direction }
+import ./tip { Tip }
 
 const notice_ticks = 2 * game.ticks_per_second
 
@@ -26,12 +27,40 @@ pub type App {
   pub readonly notice: Notice? = none,
   notice_age: Size = 0,
 }
+  // The results only come when the rules have ended the game, and they give its reason.
+  claim if @stage is :results(outcome) {
+    @game.outcome() == outcome and @best_score >= @game.score()
+  }
+  claim every method { @best_score >= old @best_score }
+  claim every pub method except [act, tick] { @game == old @game }
 
 pub fn App.new() -> App { App { game: Game.new() } }
 
 fn App.announce(edit self, notice: Notice) { (@notice, @notice_age) = (notice, 0) }
 
+spec fn App.is_cut_by(self, action: Action) -> Bool {
+  action is :move(:snip)
+    and @stage is :playing
+    and @game.outcome() is none
+    and @game.tip != Tip.fresh()
+    and @game.length_cm > game.snip_cm
+}
+
 pub fn App.act(edit self, action: Action) {
+  // A game is only replaced after its results, and no key wins back time or threads a needle.
+  claim if old @stage is :results(_) and action is :begin {
+    @game == Game.new() and @stage is :playing
+  } else {
+    @game.threaded == (old @game).threaded
+      and @game.ticks_left == (old @game).ticks_left
+      and @game.hand.phase == (old @game).hand.phase
+      and @game.length_cm
+        == (old @game).length_cm - if (old self).is_cut_by(action) { game.snip_cm } else { 0 }
+  }
+
+  // Nothing can be done to the thread during a pause.
+  claim if old @stage is not :playing and action is not :begin { @game == old @game }
+
   match (@stage, action) {
     (:playing, :move(move)) => @make_move(move)
     (:playing, :toggle_pause) => @pause()
@@ -69,6 +98,22 @@ fn App.make_move(edit self, move: Move) {
 }
 
 pub fn App.tick(edit self) {
+  claim if old @stage is not :playing { identical(self, old self) }
+  claim @game.length_cm == (old @game).length_cm
+
+  // The clock runs for as long as the game does, and the results follow as soon as it's over.
+  claim if old @stage is :playing and (old @game).outcome() is none {
+    @game.ticks_left == (old @game).ticks_left - 1
+  }
+
+  claim if old @stage is :playing {
+    if @game.outcome() is none or @game.is_pulling_through() {
+      @stage is :playing
+    } else {
+      @stage is :results(_)
+    }
+  }
+
   if @stage is not :playing { return }
   if @notice_age < notice_ticks { @notice_age += 1 } else { @notice = none }
   match @game.tick() {

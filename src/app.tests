@@ -1,0 +1,57 @@
+import ./players
+
+fn App.playing() -> App {
+  var state = App.new()
+  state.act(:begin)
+  state
+}
+
+// Plays until the tip reaches a needle, or the game ends.
+fn App.attempt(edit self, steering: fn(Game) -> Direction?) {
+  before = (@game.threaded, @game.tip.fibers.size)
+  while @game.outcome() is none and (@game.threaded, @game.tip.fibers.size) == before {
+    if steering(@game) is some(direction) { @act(:move(:steer(direction))) }
+    @tick()
+  }
+}
+
+test "after the last needle, the thread is pulled through while the clock and the keys are off" {
+  var state = App.playing()
+  for _ in 0..12 { state.attempt(players.expert_steering) }
+  won = state.game
+  for _ in 0..24 {
+    expect state.stage == :playing
+    for move in [Move.steer(:up), :hold_breath, :twist, :snip] { state.act(:move(move)) }
+    state.tick()
+  }
+
+  expect state.stage == :results(:all_threaded) and state.best_score == 1290
+  expect state.game.hand == won.hand and state.game.ticks_left == won.ticks_left
+}
+
+test "a tip that's too frayed for the next eye ends the game as it leaves the one before" {
+  var state = App.playing()
+  for _ in 0..5 {
+    state.attempt(players.steering_away)
+    state.act(:move(:snip))
+  }
+
+  while state.game.threaded < 10 { state.attempt(players.expert_steering) }
+  for _ in 0..3 { state.attempt(players.steering_away) }
+  state.act(:move(:snip))
+  expect state.notice == :too_short_to_snip and state.stage == :playing
+
+  // Nine fibers fit the eleventh eye, but not the twelfth.
+  while state.game.tip.has_bent_fibers() { state.act(:move(:twist)) }
+  while state.game.twist_ticks_left > 0 or state.game.is_backing_off { state.tick() }
+  state.attempt(players.expert_steering)
+  expect state.stage == :results(:too_frayed) and state.best_score == 1115
+}
+
+test "Enter does nothing in the middle of a game" {
+  var state = App.playing()
+  state.attempt(players.steering_away)
+  before = copy state
+  state.act(:begin)
+  expect state == before
+}
