@@ -43,12 +43,18 @@ pub type Game {
   pub readonly ticks_left: Size = ticks_to_opening,
 }
   claim @gap > 0 or @is_backing_off
-  // No key threads a needle, or moves the clock or the tremor.
+  // No key threads a needle, or moves the clock, the tremor or the thread's place in the row.
   claim every pub method except [tick] {
     @threaded == old @threaded
       and @ticks_left == old @ticks_left
       and @hand.phase == (old @hand).phase
   }
+  claim every pub method except [tick] {
+    @gap == old @gap
+      and @is_backing_off == old @is_backing_off
+      and @entry_height == old @entry_height
+  }
+  claim every method except [steer] { @hand.aim == (old @hand).aim }
   claim every method except [tick, twist, snip] { @tip.fibers == (old @tip).fibers }
   claim every method except [tick, hold_breath] { @hand.breath == (old @hand).breath }
   // Only a snip changes the length of the thread.
@@ -155,10 +161,12 @@ pub fn Game.snip(edit self) -> Snip {
   :cut
 }
 
-// Whether the tip will be at the needle after the next tick.
-spec fn Game.is_arriving(self) -> Bool {
-  @outcome() is none and @twist_ticks_left == 0 and not @is_backing_off and @gap == 1
+spec fn Game.is_advancing(self) -> Bool {
+  @outcome() is none and @twist_ticks_left == 0 and not @is_backing_off
 }
+
+// Whether the tip will be at the needle after the next tick.
+spec fn Game.is_arriving(self) -> Bool { @is_advancing() and @gap == 1 }
 
 // Lets one tick pass. If the tip reaches a needle, this returns what happened there.
 pub fn Game.tick(edit self) -> Attempt? {
@@ -171,6 +179,21 @@ pub fn Game.tick(edit self) -> Attempt? {
       is_inside(fiber, needles.eyes[old @threaded], @hand.height())
     }
   }
+
+  // The height that's kept for the screen is the one at which the tip was judged.
+  claim if result is some(:threaded) {
+    @entry_height == @hand.height() and @gap == needle_spacing
+  } else {
+    @entry_height == old @entry_height
+  }
+
+  // The thread keeps pace with the tremor, which is what makes the chalk line true. Only a twist or
+  // a miss holds it up.
+  claim if (old self).is_advancing() and result is none {
+    @gap == old @gap - 1 and @twist_ticks_left == 0 and not @is_backing_off
+  }
+
+  claim if result is some(:missed(_)) { @gap == 0 and @is_backing_off }
 
   // A miss frays the tip, and nothing else does. It only bends the fibers that were outside the
   // eye.

@@ -50,7 +50,11 @@ pub fn Hand.tremor(self) -> Tremor {
 }
 
 // Returns the height of the thread's axis.
-pub fn Hand.height(self) -> Int { @aim + @tremor() }
+pub fn Hand.height(self) -> Int {
+  claim result - @aim == @tremor()
+
+  @aim + @tremor()
+}
 
 pub fn Hand.steer(edit self, direction: Direction) {
   step = if direction is :up { -steering_step } else { steering_step }

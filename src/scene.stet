@@ -7,7 +7,7 @@ import ./game { Game, needle_spacing, run_up }
 import ./hand
 import ./needles { Eye }
 import ./picture { Picture, dots_across, dots_down }
-import ./tip { Fiber }
+import ./tip { Fiber, end_height }
 
 pub const columns = 80
 pub const rows = needles.view_height / dots_down
@@ -45,7 +45,11 @@ pub fn draw(edit frame: Frame, top: Int, state: Game) {
 
 fn needle_x(index: Int) -> Int { (index + 1) * needle_spacing }
 
-fn tip_x(state: Game) -> Int { needle_x(state.threaded) - state.gap }
+fn tip_x(state: Game) -> Int {
+  claim needle_x(state.threaded) - result == state.gap
+
+  needle_x(state.threaded) - state.gap
+}
 
 // Goes smoothly from `from` to `to` as `done` goes from 0 to `total`, and then stays there.
 fn ease(from: Int, to: Int, done: Int, total: Int) -> Int {
@@ -80,8 +84,11 @@ fn half_width(eye: Eye, y: Int) -> Int {
   }
 }
 
-// The eye's corners are rounded, but its middle column is exactly the opening that the rules use.
+// The eye's corners are rounded, but its middle columns are exactly the opening that the rules use.
 fn is_in_opening(eye: Eye, column: Int, y: Int) -> Bool {
+  claim if -1 <= column <= 1 { result == (eye.top <= y < eye.bottom) }
+  claim if result { eye.top <= y < eye.bottom }
+
   if column.abs() <= 1 { return eye.admits(y) }
   column.abs() == 2 and eye.top + 2 <= y < eye.bottom - 2
 }
@@ -114,6 +121,14 @@ fn resting_height(state: Game, index: Int) -> Int {
 
 // Returns the height of the thread's axis at `x`. It curves from eye to eye, and on to the hand.
 fn axis_at(state: Game, x: Int) -> Int {
+  // For the whole run up to a needle, the tip is at the height that the rules would judge.
+  claim if x == tip_x(state) and state.gap <= run_up { result == state.hand.height() }
+
+  // As it goes through an eye, it's at the height that they did judge.
+  claim if x == tip_x(state) and state.gap == needle_spacing and state.threaded > 0 {
+    result == state.entry_height
+  }
+
   behind = min(x.floor_div(needle_spacing), state.threaded) - 1
   from = resting_height(state, behind)
   along = x - needle_x(behind)
@@ -145,16 +160,35 @@ fn Scene.draw_thread(edit self, state: Game) {
   for fiber in state.tip.fibers.sorted_by(fiber => fiber.bend) { @draw_fiber(state, fiber) }
 }
 
+// Returns how far a fiber has curled away from its root, `along` dots after it left the body.
+fn curl(fiber: Fiber, along: Int) -> Int {
+  (fiber.height(0) - root_of(fiber).height(0)) * along * along / (tip_length * tip_length)
+}
+
+// The body is only so thick, so the fibers that misses have added share its outermost lane.
+fn root_of(fiber: Fiber) -> Fiber {
+  Fiber { side: fiber.side, lane: min(fiber.lane, thread_radius - 1) }
+}
+
 // A fiber leaves the body of the thread, and curls out to where the rules have its end.
+fn fiber_y(state: Game, fiber: Fiber, along: Int) -> Int {
+  claim if along == tip_length and state.gap <= run_up {
+    result == end_height(fiber, state.hand.height())
+  }
+
+  claim if along == tip_length and state.gap == needle_spacing and state.threaded > 0 {
+    result == end_height(fiber, state.entry_height)
+  }
+
+  root_of(fiber).height(axis_at(state, tip_x(state) - tip_length + along)) + curl(fiber, along)
+}
+
 fn Scene.draw_fiber(edit self, state: Game, fiber: Fiber) {
-  root = Fiber { side: fiber.side, lane: min(fiber.lane, thread_radius - 1) }
-  spread = fiber.height(0) - root.height(0)
   start = tip_x(state) - tip_length
-  var last_y = root.height(axis_at(state, start))
+  var last_y = fiber_y(state, fiber, 0)
   for along in 0..=tip_length {
-    curl = spread * along * along / (tip_length * tip_length)
-    y = root.height(axis_at(state, start + along)) + curl
-    color = if fiber.bend > 0 and curl != 0 { bent_fiber } else { light_ply }
+    y = fiber_y(state, fiber, along)
+    color = if fiber.bend > 0 and curl(fiber, along) != 0 { bent_fiber } else { light_ply }
     for joined in min(last_y, y)..=max(last_y, y) {
       @picture.dot(start + along - (if joined == y { 0 } else { 1 }) - @left, joined, color)
     }
