@@ -21,6 +21,17 @@ pub fn expert_steering(state: Game) -> Direction? {
   steering_toward(state.hand.aim, eye.middle() - tremor)
 }
 
+// Aims to pass the top or bottom rim with `room` dots to spare, or one more, since the aim moves by
+// two. With less than no room, the tip grazes that rim.
+pub fn steering_by_rim(state: Game, rim: Direction, room: Int) -> Direction? {
+  eye = try state.next_eye()
+  axis = state.hand.aim + hand.pattern[(state.hand.phase + state.gap) % hand.tremor_period]
+  ends = state.tip.fibers.map(fiber => fiber.height(axis))
+  spare = if rim is :up { (try ends.min()) - eye.top } else { eye.bottom - 1 - try ends.max() }
+  if spare > room + 1 { return rim }
+  if spare >= room { none } else if rim is :up { :down } else { :up }
+}
+
 pub fn no_steering(_state: Game) -> Direction? { none }
 
 // This heads for whichever edge is farther from the eye, so it always misses.

@@ -1,31 +1,70 @@
 import ./players
 
-// Returns the character in each row of the column where the next needle's middle is.
-fn needle_column(state: Game) -> List<Char> {
-  var frame = Frame.new((columns, rows))
-  draw(edit frame, 0, state)
-  frame.text().lines().map(line => line.pad_end(columns).char_list()[68])
+// What a player sees, read back from the characters and their colors. Positions are in dots.
+type Sight {
+  metal: Set<(Int, Int)> = Set(),
+  thread: Set<(Int, Int)> = Set(),
+  bent: Set<(Int, Int)> = Set(),
+  guides: Set<(Int, Int)> = Set(),
 }
 
-// Returns the heights of the dots that are in the left half of these cells.
-fn dot_heights(cells: [Char]) -> List<Int> {
-  var heights = List<Int>()
-  for row, cell in cells {
-    if cell is not '⠁'..='⣿' { continue }
-    for down, bit in [1, 2, 4, 64] {
-      if (Int(cell) & bit) != 0 { heights.push(row * 4 + down) }
+const all_heights: List<Int> = List.filled_by(needles.view_height, y => y)
+
+// Unicode's numbering of the dots in a braille character, as (across, down).
+const braille_order = [(0, 0), (0, 1), (0, 2), (1, 0), (1, 1), (1, 2), (0, 3), (1, 3)]
+
+fn Sight.of(state: Game) -> Sight {
+  var frame = Frame.new((columns, rows)), sight = Sight {}
+  draw(edit frame, 0, state)
+  for row, runs in frame.runs() {
+    var column = 0
+    for run in runs {
+      for char in run.text.chars {
+        if char != ' ' { sight.read_cell(2 * column, 4 * row, char, run.style.color) }
+        column += 1
+      }
     }
   }
 
-  heights
+  sight
+}
+
+fn Sight.read_cell(edit self, left: Int, top: Int, char: Char, color: Color) {
+  for bit, (across, down) in braille_order {
+    dot = (left + across, top + down)
+    if char == '█' or char == (if down < 2 { '▀' } else { '▄' }) { @metal.add(dot) }
+    if char is not '⠁'..='⣿' or (Int(char) & (1 << bit)) == 0 { continue }
+    if color == chalk { @guides.add(dot) } else { @thread.add(dot) }
+    if color == bent_fiber { @bent.add(dot) }
+  }
+}
+
+fn heights_at(dots: Set<(Int, Int)>, x: Int) -> List<Int> {
+  all_heights.filter(y => dots.has((x, y)))
+}
+
+fn rightmost(dots: Set<(Int, Int)>) -> Int {
+  dots.map(dot => dot.0).max() else panic("nothing is drawn")
+}
+
+// Returns where the middle of the rightmost needle is. A needle is eleven cells wide at its eye.
+fn Sight.needle(self) -> Int { rightmost(@metal) - 11 }
+
+// Returns the heights of the fibers' ends that are in view, from the top down.
+fn ends_in_view(fibers: [Fiber], axis: Int) -> List<Int> {
+  all_heights.filter(y => fibers.any(fiber => fiber.height(axis) == y))
 }
 
 test "every eye is drawn with exactly the opening that the rules use" {
   var state = Game.new()
   for eye in needles.eyes {
     while state.gap > run_up { _ = state.tick() }
-    cells = needle_column(state)
-    for y in 0..needles.view_height { expect (cells[y / 4] != '█') == eye.admits(y) }
+    sight = Sight.of(state)
+    expect sight.needle() == 136
+    for x in 134..140 {
+      expect heights_at(sight.metal, x) == all_heights.filter(y => not eye.admits(y))
+    }
+
     expect players.attempt(edit state, players.expert_steering) == :threaded
   }
 }
@@ -36,9 +75,98 @@ test "at a miss, each fiber's end is drawn where the rules have it" (aims: [need
     result = players.attempt(edit state, now => players.steering_toward(now.hand.aim, aim))
     if result is not some(:missed(_)) { continue }
 
-    ends = state.tip.fibers.map(fiber => fiber.height(state.hand.height()))
-    in_view = Set.of(ends.filter(y => 0 <= y < needles.view_height))
-    drawn = Set.of(dot_heights(needle_column(state)))
-    expect drawn == in_view
+    sight = Sight.of(state)
+    expect heights_at(sight.thread, 136) == ends_in_view(state.tip.fibers, state.hand.height())
+    expect heights_at(sight.guides, 136).is_empty()
+  }
+}
+
+fn expect_tip_at(sight: Sight, x: Int, state: Game) {
+  (fibers, axis) = (state.tip.fibers, state.hand.height())
+  expect heights_at(sight.thread, x) == ends_in_view(fibers, axis)
+  expect rightmost(sight.thread) <= x
+
+  // Each bent fiber stands out by its color, and a tip with none has no such color.
+  expect ends_in_view(fibers.filter(fiber => fiber.bend > 0), axis).all(y => sight.bent.has((x, y)))
+  if not state.tip.has_bent_fibers() { expect sight.bent.is_empty() }
+}
+
+// The thread goes through the eye that was threaded last, and never across its metal.
+fn expect_thread_in_last_eye(sight: Sight, state: Game) {
+  eye = needles.eyes[state.threaded - 1]
+  heights = heights_at(sight.thread, needle_x(state.threaded - 1) - camera(state))
+  expect not heights.is_empty() and heights.all(y => eye.top <= y < eye.bottom)
+  if state.gap <= run_up {
+    expect heights.all(y => eye.middle() - 3 <= y < eye.middle() + 3)
+  }
+}
+
+// Lets a tick pass, and compares what's drawn with what the rules have.
+fn tick_and_look(edit state: Game) {
+  attempt = state.tick()
+  sight = Sight.of(state)
+  if attempt == :threaded {
+    expect_tip_at(sight, sight.needle(), state)
+  } else if state.gap <= run_up and state.threaded < 12 {
+    expect_tip_at(sight, sight.needle() - state.gap, state)
+  }
+
+  if state.threaded > 0 { expect_thread_in_last_eye(sight, state) }
+}
+
+test "at every tick of a perfect game, the picture agrees with the rules" {
+  var state = Game.new()
+  while state.outcome() is none or state.is_pulling_through() {
+    if players.expert_steering(state) is some(direction) { state.steer(direction) }
+    tick_and_look(edit state)
+  }
+
+  expect state.threaded == 12
+}
+
+test "so it does when a lopsided tip scrapes through and is pulled hard the other way" {
+  (toward, away) = each((hand.Direction.up, hand.Direction.down), (:down, :up))
+  var state = Game.new()
+
+  // Graze one rim of the first eye, and then come as near to that rim as the bent tip can.
+  expect players.attempt(edit state, now => players.steering_by_rim(now, toward, -2))
+    is some(:missed(_))
+  while state.threaded == 0 and state.outcome() is none {
+    if players.steering_by_rim(state, toward, 0) is some(direction) { state.steer(direction) }
+    tick_and_look(edit state)
+  }
+
+  expect state.threaded == 1 and state.tip.fibers.size == 7 and state.tip.has_bent_fibers()
+  for _ in 0..25 { state.steer(away) }
+  for _ in 0..30 { tick_and_look(edit state) }
+}
+
+type Key = breath | twist | snip
+type Steering = well | lean(hand.Direction) | graze(hand.Direction) | scrape(hand.Direction)
+type Few = Int where 0 <= it <= 11
+
+test "so it does whatever keys are pressed" (needles_done: Few, stretches: [(Key?, Steering); 12]) {
+  set_time_limit(120s)
+  var state = Game.new()
+  for _ in 0..needles_done { _ = players.attempt(edit state, players.expert_steering) }
+  for (key, steering) in stretches {
+    match key {
+      some(:breath) => _ = state.hold_breath()
+      some(:twist) => _ = state.twist()
+      some(:snip) => _ = state.snip()
+      none => {}
+    }
+
+    for _ in 0..35 {
+      direction: hand.Direction? = match steering {
+        :well => players.expert_steering(state)
+        :lean(side) => side
+        :graze(rim) => players.steering_by_rim(state, rim, -2)
+        :scrape(rim) => players.steering_by_rim(state, rim, 0)
+      }
+
+      if direction is some(side) { state.steer(side) }
+      tick_and_look(edit state)
+    }
   }
 }
