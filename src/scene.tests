@@ -9,6 +9,7 @@ type Sight {
 }
 
 const all_heights: List<Int> = List.filled_by(needles.view_height, y => y)
+const all_xs: List<Int> = List.filled_by(2 * columns, x => x)
 
 // Unicode's numbering of the dots in a braille character, as (across, down).
 const braille_order = [(0, 0), (0, 1), (0, 2), (1, 0), (1, 1), (1, 2), (0, 3), (1, 3)]
@@ -169,4 +170,75 @@ test "so it does whatever keys are pressed" (needles_done: Few, stretches: [(Key
       tick_and_look(edit state)
     }
   }
+}
+
+// Returns where the chalk line is: the only place where the guides run down the picture.
+fn Sight.chalk_line(self) -> Int {
+  [x] = all_xs.filter(x => heights_at(@guides, x).size > 2)
+    else panic("there isn't just one chalk line")
+  x
+}
+
+// Returns the height of the edge between the dotted line's two rows of dots, near the needle.
+fn Sight.dotted_line(self) -> Int {
+  heights = heights_at(@guides, @needle() - 12)
+  expect heights.size == 2 and heights[1] == heights[0] + 1
+  heights[1]
+}
+
+test "the dotted line runs ahead of the tip, where a still hand would take the middle fibers" {
+  var state = Game.new()
+  for _ in 0..each(0, 5, 11) { _ = players.attempt(edit state, players.expert_steering) }
+  gap = each(100, 70, 30)
+  while state.gap > gap { _ = state.tick() }
+  for _ in 0..22 { state.steer(:up) }
+  for _ in 0..=22 {
+    sight = Sight.of(state)
+    (tip, needle, chalk_x) = (rightmost(sight.thread), sight.needle(), sight.chalk_line())
+    middle_fibers = ends_in_view(state.tip.fibers.filter(fiber => fiber.lane == 0), state.hand.aim)
+    for (x, y) in sight.guides {
+      expect x == chalk_x or (tip < x <= needle and middle_fibers.has(y))
+    }
+
+    for x in tip + 2..needle - 10 {
+      if x % 4 == 0 and x != chalk_x { expect heights_at(sight.guides, x) == middle_fibers }
+    }
+
+    state.steer(:down)
+  }
+}
+
+// Returns the height of a fresh tip's axis.
+fn Sight.tip_height(self) -> Int { heights_at(@thread, rightmost(@thread))[3] }
+
+test "a player who goes by the guides and the picture alone threads all twelve" {
+  var state = Game.new()
+  for _ in 0..needles.count {
+    while state.gap > run_up { _ = state.tick() }
+    var sight = Sight.of(state)
+    (needle, chalk_x) = (sight.needle(), sight.chalk_line())
+    expect needle - chalk_x == 48
+    while rightmost(sight.thread) < chalk_x {
+      expect state.tick() is none
+      sight = Sight.of(state)
+    }
+
+    // See how far the tip is off the dotted line, and aim as far off the eye's middle the other
+    // way.
+    swing = sight.tip_height() - sight.dotted_line()
+    opening = all_heights.filter(y => not sight.metal.has((needle, y)))
+    target = opening[opening.size / 2] - swing
+    for _ in 0..22 {
+      if players.steering_toward(sight.dotted_line(), target) is some(direction) {
+        state.steer(direction)
+      }
+
+      sight = Sight.of(state)
+    }
+
+    expect players.attempt(edit state, players.no_steering) == :threaded
+    expect Sight.of(state).tip_height() == sight.dotted_line() + swing
+  }
+
+  expect state.outcome() == :all_threaded
 }
