@@ -3,7 +3,7 @@
 import extra/tui { Color, Frame, Run, Style }
 import ./app { App, Notice }
 import ./game { Game }
-import ./hand { Hand }
+import ./hand { Hand, Tremor }
 import ./needles
 import ./scene
 
@@ -13,6 +13,8 @@ pub const rows_below = 5
 const bar_width = 18
 const hurry_seconds = 15
 const right_column = 39
+
+const tremor_bars = ["▁", "▂", "▃", "▄", "▅", "▆", "▇", "█"]
 
 const key_help = [
   ("↑↓", "steer"),
@@ -115,13 +117,23 @@ fn thread_gauge(current: Game) -> List<Run> {
   bar("Thread", current.length_cm, game.full_length_cm, :red, "{current.length_cm} cm")
 }
 
+// Returns the bar for this tremor, as a position in `tremor_bars`.
+fn tremor_level(tremor: Tremor) -> Int {
+  (hand.max_tremor - tremor) * tremor_bars.size / (2 * hand.max_tremor + 1)
+}
+
+// Heights are measured downward, so the gauge has to turn them over to rise when the tip does.
+pub proof fn gauge_rises_with_the_tip(higher: Tremor, lower: Tremor) {
+  claim if higher <= lower { tremor_level(higher) >= tremor_level(lower) }
+  claim if higher <= lower - 3 { tremor_level(higher) > tremor_level(lower) }
+  claim 0 <= tremor_level(higher) < tremor_bars.size
+}
+
 // Draws the whole pattern, two ticks to a cell, and picks out where the hand is in it.
 fn tremor_trace(trembling: Hand) -> List<Run> {
-  levels = ["▁", "▂", "▃", "▄", "▅", "▆", "▇", "█"]
   var runs: List<Run> = [label("Tremor  ")]
   for phase in 0..hand.tremor_period by 2 {
-    level =
-      levels[(hand.max_tremor - hand.pattern[phase]) * levels.size / (2 * hand.max_tremor + 1)]
+    level = tremor_bars[tremor_level(hand.pattern[phase])]
     runs.push(if phase / 2 == trembling.phase / 2 { strong(level, :cyan) } else { label(level) })
   }
 
