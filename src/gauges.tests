@@ -1,3 +1,5 @@
+import ./players
+
 fn playing() -> App {
   var state = App.new()
   state.act(:begin)
@@ -58,4 +60,91 @@ test "a held breath leaves the tremor gauge as it is, so the rhythm can still be
     calm.tick()
     shaky.tick()
   }
+}
+
+// Returns the text of a bar that has this many of its 18 cells filled.
+fn filled_to(cells: Size) -> Text { "━".repeat(cells) + "╌".repeat(18 - cells) }
+
+test "the breath's bar empties while it's held, and fills as it comes back" {
+  (ticks, cells, note) = each(
+    (0, 18, "holding"),
+    (12, 10, "holding"),
+    (24, 1, "holding"),
+    (25, 0, "panting"),
+    (75, 5, "panting"),
+    (224, 18, "panting"),
+    (225, 18, "ready"),
+  )
+
+  var state = playing()
+  state.act(:move(:hold_breath))
+  for _ in 0..ticks { state.tick() }
+  expect shows(state, "Breath  {filled_to(cells)} {note}")
+}
+
+// Plays until the tip has missed a needle.
+fn miss(edit state: App, steering: fn(Game) -> hand.Direction?) {
+  fibers = state.game.tip.fibers.size
+  while state.game.tip.fibers.size == fibers {
+    expect state.stage == :playing
+    if steering(state.game) is some(direction) { state.act(:move(:steer(direction))) }
+    state.tick()
+  }
+}
+
+test "each snip takes a sixth of the thread's bar" {
+  var state = playing()
+  for snips in 0..=5 {
+    expect shows(state, "Thread  {filled_to(18 - 3 * snips)} {90 - 15 * snips} cm")
+    miss(edit state, players.steering_away)
+    state.act(:move(:snip))
+  }
+
+  expect shows(state, "too short to snip again") and shows(state, "{filled_to(3)} 15 cm")
+}
+
+fn color_of(runs: [Run], text: Str) -> Color? {
+  runs.first_where(run => run.text == text)?.style.color
+}
+
+test "the clock only shows 0:00 when the time is up, and is red for the last 15 seconds" {
+  var state = playing()
+  (ticks_left, time, color) = each(
+    (2976, "2:00", Color.usual),
+    (2975, "1:59", :usual),
+    (376, "0:16", :usual),
+    (375, "0:15", :red),
+    (1, "0:01", :red),
+    (0, "0:00", :red),
+  )
+
+  while state.game.ticks_left > ticks_left { state.tick() }
+  expect color_of(clock(state.game), time) == color
+}
+
+test "the row of needles fills in as they're threaded" {
+  var current = Game.new()
+  for done in 0..=12 {
+    texts = progress(current).map(run => run.text)
+    expect texts.join("") == "Needles {"ϕ".repeat(done)}{"│".repeat(12 - done)} {done}/12"
+    _ = players.attempt(edit current, players.expert_steering)
+  }
+}
+
+test "the advice and the eye's color only warn of a tip that can't fit" {
+  var current = Game.new()
+  while current.threaded < 11 { _ = players.attempt(edit current, players.expert_steering) }
+
+  // The last eye is eight dots wide.
+  for _ in 0..2 { _ = players.attempt(edit current, players.steering_away) }
+  while current.tip.width() > 8 {
+    expect advice(current).text.contains("Twist it!") and color_of(tip_gauge(current), "8") == :red
+    expect current.twist()
+  }
+
+  expect current.tip.fibers.size == 8 and color_of(tip_gauge(current), "8") == :green
+  expect advice(current).text.contains("A breath only lasts a second")
+
+  _ = players.attempt(edit current, players.steering_away)
+  expect advice(current).text.contains("Only a snip will do")
 }
