@@ -1,3 +1,4 @@
+import ./hand
 import ./players
 
 // A Session runs the view with no terminal.
@@ -15,10 +16,12 @@ fn Sitting.playing() -> Sitting {
   sitting
 }
 
-fn Sitting.screen(edit self) -> Text {
+fn Sitting.frame(edit self) -> Frame {
   edit state = @state
-  @session.render((edit provider) => with ui.View = edit provider { show(edit state) }).text()
+  @session.render((edit provider) => with ui.View = edit provider { show(edit state) })
 }
+
+fn Sitting.screen(edit self) -> Text { @frame().text() }
 
 fn Sitting.shows(edit self, parts: [Str]) -> Bool {
   screen = @screen()
@@ -152,6 +155,79 @@ test "the results add up, and Enter starts afresh but keeps the best score" {
   sitting.press("j".repeat(11))
   for _ in 0..3000 { sitting.state.tick() }
   expect sitting.shows(["the shop is open", "0:00", "0 of 12", "Best this sitting        1290"])
+}
+
+// Steers with the keys until the tip reaches a needle, without drawing each tick.
+fn Sitting.attempt(edit self, steering: fn(game.Game) -> hand.Direction?) {
+  before = (@state.game.threaded, @state.game.tip.fibers.size)
+  while (@state.game.threaded, @state.game.tip.fibers.size) == before {
+    expect @state.stage == :playing
+    if steering(@state.game) is some(direction) {
+      @press(if direction is :up { "k" } else { "j" })
+    }
+
+    @state.tick()
+  }
+}
+
+test "the results say when the tip is too frayed, and count the thread that's left" {
+  var sitting = Sitting.playing()
+  for _ in 0..5 {
+    sitting.attempt(players.steering_away)
+    sitting.press("s")
+  }
+
+  for _ in 0..11 { sitting.attempt(players.expert_steering) }
+  for _ in 0..3 { sitting.attempt(players.steering_away) }
+  expect sitting.shows([
+    "Too frayed to fit",
+    "11 of 12 needles         1100",
+    "15 cm of thread left       15",
+    "Score                    1115",
+  ])
+}
+
+test "the whole picture is on the screen, and is never a tick or a key behind" {
+  var sitting = Sitting.playing()
+  for tick in 0..260 {
+    if tick % 5 == 0 {
+      sitting.session.send_keys(if tick < 50 { "j" } else if tick == 110 { "t" } else { "k" })
+    }
+
+    sitting.session.advance(40ms)
+    shown = sitting.frame().runs()
+
+    var picture = Frame.new((80, 18))
+    scene.draw(edit picture, 0, sitting.state.game)
+    expect sitting.state.game.ticks_left == 2999 - tick and shown[1..19] == picture.runs()[..]
+  }
+}
+
+test "in a larger terminal, the same screen is in the middle" {
+  var sitting = Sitting.playing()
+  usual = sitting.screen().lines().map(line => " ".repeat(20) + line)
+  sitting.session.resize((120, 40))
+  larger = sitting.screen()
+  for row, line in usual { expect larger.lines()[8 + row].trim_end() == line.trim_end() }
+}
+
+test "a terminal that can't keep up skips none of the game" {
+  var sitting = Sitting.playing()
+  for frames in 1..=5 {
+    sitting.session.advance(1s)
+    _ = sitting.screen()
+    expect sitting.state.game.ticks_left == 3000 - frames
+  }
+}
+
+test "capitals do what small letters do, and Esc pauses" {
+  (key, usual) = each(("K", "k"), ("J", "j"), ("T", "t"), ("S", "s"), ("P", "p"), ("\x1b", "p"))
+  var sitting = Sitting.playing(), other = Sitting.playing()
+  sitting.press(key)
+  other.press(usual)
+  expect sitting.state == other.state and sitting.state != Sitting.playing().state
+  sitting.press("Q")
+  expect sitting.session.has_quit()
 }
 
 test "any keys at any size leave a screen that can be drawn and quit" (steps: [(u8, u8); 40]) {
