@@ -50,6 +50,21 @@ test "a twist holds the thread still while the clock and the tremor go on" {
   expect state.gap == 99
 }
 
+// Returns how many ticks pass before the tip next reaches a needle.
+fn ticks_to_needle(take state: Game) -> Int {
+  before = state.ticks_left
+  expect attempt(edit state, no_steering) is not none
+  before - state.ticks_left
+}
+
+test "a miss costs five seconds, each twist adds its own wait, and a snip ends that wait" {
+  var state = Game.new()
+  _ = attempt(edit state, steering_away)
+  expect ticks_to_needle(state) == 126
+  expect state.twist() and state.twist() and ticks_to_needle(state) == 126 + 16
+  expect state.snip() == :cut and ticks_to_needle(state) == 126
+}
+
 test "twisting or snipping a fresh tip costs nothing" {
   var state = Game.new()
   expect not state.twist() and state.snip() == :already_fresh and state == Game.new()
