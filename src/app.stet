@@ -58,6 +58,11 @@ pub fn App.act(edit self, action: Action) {
         == (old @game).length_cm - if (old self).is_cut_by(action) { game.snip_cm } else { 0 }
   }
 
+  // Only the keys for the tip change it.
+  claim if action is not :begin | :move(:twist | :snip) {
+    @game.tip.fibers == (old @game).tip.fibers
+  }
+
   // Nothing can be done to the thread during a pause.
   claim if old @stage is not :playing and action is not :begin { @game == old @game }
 
