@@ -95,10 +95,6 @@ pub proof fn no_way_through(state: Game, axis: Int) {
   claim if state.outcome() is some(:too_frayed) {
     any fiber in state.tip.fibers { not is_inside(fiber, needles.eyes[state.threaded], axis) }
   }
-
-  if state.threaded < needles.count {
-    tip.fits_by_width(state.tip, needles.eyes[state.threaded], axis)
-  }
 }
 
 // After the last needle the clock stops, but the thread still has to be drawn clear of the eye.

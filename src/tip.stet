@@ -81,8 +81,6 @@ pub fn Tip.width(self) -> Int {
   claim result >= @fibers.size
   claim if not @has_bent_fibers() { result == @fibers.size }
 
-  prove @fibers.count(fiber => fiber.side == :upper) + @fibers.count(fiber => fiber.side == :lower)
-    == @fibers.size
   @reach(:upper) + @reach(:lower)
 }
 
