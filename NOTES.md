@@ -6,20 +6,25 @@
 
 ## Rules that must always hold
 1. A needle is threaded when every fiber passes inside its eye, and never otherwise.
-2. Only the fibers that hit the rim get bent, and they bend outward.
+2. Only the fibers that hit the rim get bent, and they bend outward. A side of the tip that hit nothing stays as it was.
 3. Every miss leaves the tip wider, with more fibers. Twisting never widens it.
 4. A snip gives a fresh tip and takes exactly its length. Nothing else takes thread, and none ever comes back.
 5. The tremor repeats exactly, and holding my breath calms it, but only briefly.
 6. Threading one more needle always scores better than saving thread.
 7. What I see is what counts: the fibers and the eye are drawn where the rules have them.
+8. The guides don't lie: the dotted line is at my aim, the chalk line is one repeat of the tremor before the needle, and the tremor gauge rises when the tip does.
+9. A game ends only when all twelve are threaded, the shop opens, or the tip can never go through the next eye.
 
 ## Other rules
 - Every game has the same needles and the same tremor. Nothing is saved, so the best score lasts until the program quits.
-- A fresh tip has six fibers. At a miss, outer fibers bend more than inner ones, and the outermost of those that hit splits in two.
+- A fresh tip has six fibers. At a miss, outer fibers bend more than inner ones, and the outermost of those that hit splits in two. If several reach as far, the oldest splits.
 - After a miss, the thread backs off and tries the same needle again. That costs about five seconds, and no thread.
-- A twist gathers each bent fiber by two dots, and holds the thread for about a third of a second. The clock and the tremor go on.
+- A twist gathers each bent fiber by two dots, and holds the thread for about a third of a second. The clock and the tremor go on. The waits of several twists add up, and a snip ends them.
 - A twist with nothing bent, or a snip of a fresh tip, is refused and costs nothing. The last 15 cm can't be snipped.
 - A game ends early if the tip has more fibers than the next eye can hold and there's no snip left.
+- The aim moves two dots at a time, so a tip that's exactly as wide as an eye only fits at some moments of the tremor. The game goes on even if this attempt can't meet one.
+- For about a second after a needle is threaded, the tip is drawn gliding from where it went through to where the hand has it. Nothing is judged in that stretch.
+- The tremor gauge shows the full tremor, even while a breath is held.
 - A needle that's threaded on the clock's last tick counts.
 - A terminal doesn't report a key's release, so one press of Space holds a whole breath.
 - Esc pauses too, and so does making the terminal smaller than 80 by 24. In a larger one, the game is centered.

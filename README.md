@@ -19,13 +19,27 @@ You score 100 for each needle, and 1 for each centimeter left. The tremor repeat
 
 ## What's proved
 - When the tip reaches a needle, it's threaded if every fiber is inside the eye, and not otherwise. No key threads one.
-- Each fiber that hits the rim moves outward, and the others stay as they were.
+- Each fiber that hits the rim moves outward, and the others stay as they were. The fiber that a miss adds is on the side of the outermost one that hit, and is bent out past where that one was. So a side that hit nothing doesn't change.
 - A miss leaves the tip wider, with one more fiber. A twist brings every bent fiber inward, and never widens the tip or removes a fiber.
-- A snip takes exactly 15 cm and gives a fresh tip. It's refused only if the tip is already fresh or it's the last 15 cm, and then it changes nothing. Nothing else in a game changes the length.
+- A snip takes exactly 15 cm and gives a fresh tip. It's refused only if the tip is already fresh or it's the last 15 cm, and then it changes nothing. Nothing else in a game changes the length, and a game is only replaced after its results.
 - The tremor moves one step around a fixed pattern at each tick of the game's clock. A held breath cuts it to a third or less, always runs down, and can't be stretched by pressing again.
+- The thread advances one dot at each of those ticks, unless a twist or a miss holds it up. Only steering moves your aim, and nothing moves during a pause.
+- A game ends for three reasons and no other: all twelve are threaded, the time is up, or the tip has more fibers than the next eye is wide and there's no snip left. Such a tip would miss at every height, however it's twisted. The results only come after one of the three, and are given the right one.
+- A tip can fit an eye at some height exactly when it's no wider than the eye. That doesn't say that your aim and the tremor will bring it to that height.
 - More needles always score higher, and with as many needles, more thread does.
 
+Three things are proved of the screen, and each proof stops at the numbers that the drawing code is given:
+- For the last 100 dots before a needle, the height worked out for each fiber's end is the one that the rules would judge, tremor included. As the tip goes through an eye, it's the one that they did judge.
+- The opening worked out for a needle's three middle columns is exactly its eye.
+- A higher tip never gets a lower level on the tremor gauge, and one that's three dots higher always gets a higher level.
+
 ## What's only tested
-Working out a fiber's height from its bend, which the proofs share with the code. The exact times and bends, how a game ends, and that it can be won. The keys and all of the screen, including that each eye, and each fiber's end at a miss, is drawn where the rules have it.
+- Turning those numbers into characters. The tests read the picture back at each tick of a perfect game and of generated ones, and compare the fibers' ends with the rules. They also check each eye's opening, and that the thread lies inside the last eye that it went through.
+- The dotted line and the chalk line. A test player who goes only by the picture threads all twelve.
+- The gauges, including the tremor gauge's bars and its mark, the advice and the cards.
+- Which key does what, and the pace of 25 ticks a second.
+- The exact times, bends and points, what a fresh tip is, the wait for the next breath, and that the game can be won.
+
+Overflow and indexes that the compiler can't show to be safe are checked at run time. Nothing is proved about panics.
 
 test/run.stet misses, snips and threads a needle in the built program. `PROGRAM=tmp/main slow/perfect_game.py` plays a whole game of it.
