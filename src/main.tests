@@ -1,6 +1,7 @@
 // These tests run the real main on a fake terminal. Time is simulated, so waiting takes no time.
 import sockets { FakeSignals }
 import system { FakeEnv, FakeLog, FakeStdin, FakeStdout }
+import tasks
 import unix { FakeTerminal }
 
 with Env = FakeEnv.new(),
@@ -35,4 +36,29 @@ test "the terminal is put back after SIGTERM" {
 test "it says so if there's no terminal" {
   Terminal.attached = false
   expect main() == 1 and Log.lines.any(line => line.contains("can't use the terminal"))
+}
+
+// A terminal that stops taking output for a while, as one does over a bad connection.
+type FrozenTerminal { from: MonotonicTime, until: MonotonicTime }
+
+FrozenTerminal is Stdout {
+  forward write, flush
+
+  fn write_unbuffered(self, data: [u8], more_ms: Int) -> Stdout.write_unbuffered {
+    now = Clock.monotonic()
+    if @from <= now < @until { _ = tasks.sleep(@until - now) }
+    Stdout.write_unbuffered(data, more_ms)
+  }
+}
+
+test "the game waits for a terminal that freezes for twenty seconds" {
+  run_as_written()
+  start = Clock.monotonic()
+  Stdin.after(1s, "\r{"j".repeat(11)}")
+  Stdin.after(23500ms, "q")
+  with Stdout = FrozenTerminal { from: start + 2s, until: start + 22s } { expect main() == 0 }
+
+  // It was in view for two and a half seconds, and the first needle is four seconds away.
+  expect not Stdout.out.contains("hit the rim and splayed")
+  expect Stdout.out.contains("1:58") and not Stdout.out.contains("1:57")
 }
