@@ -62,3 +62,32 @@ test "the game waits for a terminal that freezes for twenty seconds" {
   expect not Stdout.out.contains("hit the rim and splayed")
   expect Stdout.out.contains("1:58") and not Stdout.out.contains("1:57")
 }
+
+type Lag = Int where 0 <= it <= 3000
+
+// A terminal that takes each of these times in turn, in milliseconds, over what it's sent.
+type SlowTerminal { lags: [Lag; 5] }
+
+SlowTerminal is Stdout {
+  forward write, flush
+
+  fn write_unbuffered(self, data: [u8], more_ms: Int) -> Stdout.write_unbuffered {
+    lag = @lags[Stdout.write_unbuffered.calls.size % @lags.size]
+    _ = tasks.sleep(Duration.from_ms(lag))
+    Stdout.write_unbuffered(data, more_ms)
+  }
+}
+
+// Begins a game, watches it for long enough, and returns the first ten frames that were drawn.
+fn first_frames(lags: [Lag; 5]) -> List<List<u8>> {
+  earlier = Stdout.write_unbuffered.calls.size
+  Stdin.after(10s, "\r")
+  Stdin.after(11s + Duration.from_ms(3 * lags.sum()), "q")
+  with Stdout = SlowTerminal { lags } { expect main() == 0 }
+  Stdout.write_unbuffered.calls[earlier..earlier + 10].map(call => copy call.args.data)
+}
+
+test "however slow a terminal is, it shows the frames that a fast one does" (lags: [Lag; 5]) {
+  run_as_written()
+  expect first_frames(lags) == first_frames([0; 5])
+}
