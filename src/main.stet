@@ -7,6 +7,7 @@ import screen_io { ScreenIo }
 import terminal
 import extra/term_ui as ui
 import ./app { App }
+import ./backlog { Backlog, Pending, WatchedScreen }
 import ./view
 
 // Through the Needle's Eye: guide a trembling thread through a dozen needles.
@@ -20,9 +21,11 @@ fn run_on_screen(edit app: App) -> ui.Ending {
   // With Alt in use, an Esc would swallow a key that's pressed just after it.
   options = ui.Options { uses_mouse: false, uses_alt: false }
   (ending, received) = terminal.full_screen(time_to_stop, screen => with ScreenIo = screen.io() {
-    ui.run(edit app, options, (edit draft, edit provider) => with ui.View = edit provider {
-      view.show(edit draft)
-    })
+    with Backlog = Pending.new(), ScreenIo = WatchedScreen {} {
+      ui.run(edit app, options, (edit draft, edit provider) => with ui.View = edit provider {
+        view.show(edit draft, is_caught_up: Backlog.is_empty())
+      })
+    }
   })
 
   // If a signal stopped the program, it exits by that signal once main has returned.

@@ -25,7 +25,8 @@ table action_for(key: Key) -> Action? {
 }
 
 // This runs again after every key or timer, so it changes the state only inside a handler.
-pub fn show(edit state: App) {
+// `is_caught_up` says whether the terminal has taken the last frame. The game waits until it has.
+pub fn show(edit state: App, is_caught_up: Bool) {
   ui.intercept_keys(event => {
     :key(key, :plain) = event else return false
     action = action_for(key) else return false
@@ -37,7 +38,7 @@ pub fn show(edit state: App) {
   ui.with_size((columns_available, rows_available) => {
     fits = columns_available >= columns and rows_available >= rows
     if state.stage is :playing and ui.every("tick", tick_time) {
-      if fits { state.tick() } else { state.pause() }
+      if not fits { state.pause() } else if is_caught_up { state.tick() }
     }
 
     if fits {

@@ -18,7 +18,9 @@ fn Sitting.playing() -> Sitting {
 
 fn Sitting.frame(edit self) -> Frame {
   edit state = @state
-  @session.render((edit provider) => with ui.View = edit provider { show(edit state) })
+  @session.render((edit provider) => with ui.View = edit provider {
+    show(edit state, is_caught_up: true)
+  })
 }
 
 fn Sitting.screen(edit self) -> Text { @frame().text() }
@@ -211,7 +213,7 @@ test "in a larger terminal, the same screen is in the middle" {
   for row, line in usual { expect larger.lines()[8 + row].trim_end() == line.trim_end() }
 }
 
-test "a terminal that can't keep up skips none of the game" {
+test "a timer that's late skips none of the game" {
   var sitting = Sitting.playing()
   for frames in 1..=5 {
     sitting.session.advance(1s)
