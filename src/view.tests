@@ -35,6 +35,11 @@ fn Sitting.press(edit self, keys: Str) {
   _ = @screen()
 }
 
+fn Sitting.resize(edit self, size: (Int, Int)) {
+  @session.resize(size)
+  _ = @screen()
+}
+
 fn Sitting.wait(edit self, ticks: Size) {
   for _ in 0..ticks {
     @session.advance(40ms)
@@ -134,6 +139,25 @@ test "a terminal that's too small pauses the game" {
   sitting.wait(10)
   sitting.session.resize((120, 40))
   expect sitting.shows(["Paused", "Q quit"]) and sitting.state.game == game.Game.new()
+}
+
+test "Enter in a terminal that's too small doesn't skip the instructions" {
+  var sitting = Sitting.new()
+  sitting.resize((70, 20))
+  sitting.wait(1)
+  sitting.press("\r")
+  sitting.wait(10)
+  sitting.resize((80, 24))
+  expect sitting.shows(["Press Enter to begin"])
+}
+
+test "no thread is snipped in a terminal that's too small" {
+  var sitting = Sitting.playing()
+  sitting.attempt(players.steering_away)
+  sitting.resize((70, 20))
+  sitting.wait(1)
+  sitting.press("ps")
+  expect sitting.state.game.length_cm == 90
 }
 
 test "the results add up, and Enter starts afresh but keeps the best score" {
