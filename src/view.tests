@@ -160,6 +160,31 @@ test "no thread is snipped in a terminal that's too small" {
   expect sitting.state.game.length_cm == 90
 }
 
+test "whatever is typed while the game can't be seen, it's found as it was left" (
+  steps: List<(u8, Bool)>,
+) {
+  keys = ["\r", "k", "j", " ", "t", "s", "p", "\x1b", "\x1b[A", "\x1b[B"]
+  var sitting = Sitting.new()
+
+  // Leave it at the introduction, after a miss, or at the results.
+  ticks_played = each(0, 110, 3000)
+  if ticks_played > 0 { sitting.press("\r{"j".repeat(11)}") }
+  for _ in 0..ticks_played { sitting.state.tick() }
+  var left = copy sitting.state
+  left.pause()
+
+  sitting.resize(each((79, 24), (80, 23)))
+  for (key, waits) in steps {
+    sitting.press(keys[key % keys.size])
+    if waits { sitting.wait(1) }
+  }
+
+  sitting.wait(1)
+  expect sitting.state == left
+  sitting.press("q")
+  expect sitting.session.has_quit()
+}
+
 test "the results add up, and Enter starts afresh but keeps the best score" {
   var sitting = Sitting.playing()
   while sitting.state.stage is :playing {
