@@ -27,5 +27,5 @@
 - The tremor gauge shows the full tremor, even while a breath is held.
 - A needle that's threaded on the clock's last tick counts.
 - A terminal doesn't report a key's release, so one press of Space holds a whole breath.
-- Esc pauses too, and so does making the terminal smaller than 80 by 24. In a larger one, the game is centered.
+- Esc pauses too, and so does making the terminal smaller than 80 by 24. Until it's enlarged, no key of the game's works but Q. In a larger one, the game is centered.
 - The clock counts ticks, 25 a second, so a terminal that can't keep up slows the whole game and doesn't skip any of it.

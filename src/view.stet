@@ -27,31 +27,26 @@ table action_for(key: Key) -> Action? {
 // This runs again after every key or timer, so it changes the state only inside a handler.
 // `is_caught_up` says whether the terminal has taken the last frame. The game waits until it has.
 pub fn show(edit state: App, is_caught_up: Bool) {
-  ui.intercept_keys(event => {
-    :key(key, :plain) = event else return false
-    action = action_for(key) else return false
-    state.act(action)
-    true
-  })
-
   if ui.is_pressed(:char('q')) or ui.is_pressed(:char('Q')) { ui.quit() }
   ui.with_size((columns_available, rows_available) => {
-    fits = columns_available >= columns and rows_available >= rows
-    if state.stage is :playing and ui.every("tick", tick_time) {
-      if not fits { state.pause() } else if is_caught_up { state.tick() }
+    is_tick_due = state.stage is :playing and ui.every("tick", tick_time)
+    if columns_available < columns or rows_available < rows {
+      if is_tick_due { state.pause() }
+      ui.text("Please enlarge the terminal to {columns} by {rows}, or press Q to quit.")
+      return
     }
 
-    if fits {
-      ui.canvas((edit frame) => {
-        frame.put_frame(
-          (columns_available - columns) / 2,
-          (rows_available - rows) / 2,
-          screen(state),
-        )
-      })
-    } else {
-      ui.text("Please enlarge the terminal to {columns} by {rows}, or press Q to quit.")
-    }
+    ui.intercept_keys(event => {
+      :key(key, :plain) = event else return false
+      action = action_for(key) else return false
+      state.act(action)
+      true
+    })
+
+    if is_tick_due and is_caught_up { state.tick() }
+    ui.canvas((edit frame) => {
+      frame.put_frame((columns_available - columns) / 2, (rows_available - rows) / 2, screen(state))
+    })
   })
 }
 
