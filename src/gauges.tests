@@ -148,3 +148,34 @@ test "the advice and the eye's color only warn of a tip that can't fit" {
   _ = players.attempt(edit current, players.steering_away)
   expect advice(current).text.contains("Only a snip will do")
 }
+
+test "it stops saying that you're catching your breath once you've caught it" {
+  var state = playing()
+  for _ in 0..225 {
+    state.act(:move(:hold_breath))
+    state.tick()
+  }
+
+  expect shows(state, "ready") and not shows(state, "catching your breath")
+  state.act(:move(:hold_breath))
+  expect shows(state, "holding") and not shows(state, "catching your breath")
+}
+
+test "a miss only suggests a snip while there's one left" {
+  var state = playing()
+  for snips in 0..=5 {
+    miss(edit state, players.steering_away)
+    expect shows(state, "splayed. {if snips < 5 { "Twist or snip" } else { "Twist" }} to narrow")
+    state.act(:move(:snip))
+  }
+}
+
+test "the advice about the chalk line allows for a breath, which changes the swing" {
+  var state = playing()
+  while state.game.gap > 48 { state.tick() }
+  state.act(:move(:hold_breath))
+  at_chalk = copy state
+  for _ in 0..48 { state.tick() }
+  expect at_chalk.game.hand.tremor() == -2 and state.game.hand.tremor() == -8
+  expect shows(at_chalk, "the chalk line, barring a twist or breath.")
+}
