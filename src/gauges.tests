@@ -1,4 +1,5 @@
 import ./players
+import ./tip { Tip }
 
 fn playing() -> App {
   var state = App.new()
@@ -178,4 +179,47 @@ test "the advice about the chalk line allows for a breath, which changes the swi
   for _ in 0..48 { state.tick() }
   expect at_chalk.game.hand.tremor() == -2 and state.game.hand.tremor() == -8
   expect shows(at_chalk, "the chalk line, barring a twist or breath.")
+}
+
+// Whether trying the keys would bear out all that the screen says about them.
+fn tells_the_truth(state: App) -> Bool {
+  var breathing = copy state.game, twisting = copy state.game, snipping = copy state.game
+  (can_twist, snip) = (twisting.twist(), snipping.snip())
+  is_held = breathing.hand.breath is :held(_)
+  can_breathe = breathing.hold_breath()
+  facts = [
+    ("catching your breath", not can_breathe and not is_held),
+    ("Twist ", can_twist),
+    ("as tight as twisting", not can_twist),
+    ("or snip", snip is :cut),
+    ("Only a snip", snip is :cut),
+    ("nothing to snip", snip is :already_fresh),
+    ("too short to snip", snip is :too_short),
+    ("A fresh tip", state.game.tip == Tip.fresh()),
+  ]
+
+  screen = drawn(state).text()
+  facts.all(((words, is_true)) => is_true or not screen.contains(words))
+}
+
+type Snips = Int where 0 <= it <= 5
+
+test "whatever keys are pressed, what the screen says about them is true" (
+  snips: Snips,
+  moves: [app.Move; 12],
+) {
+  set_time_limit(120s)
+  var state = playing()
+  for _ in 0..snips {
+    miss(edit state, players.steering_away)
+    state.act(:move(:snip))
+  }
+
+  for move in moves {
+    state.act(:move(move))
+    for _ in 0..40 {
+      expect tells_the_truth(state)
+      state.tick()
+    }
+  }
 }
