@@ -127,6 +127,8 @@ pub fn App.tick(edit self) {
     none => {}
   }
 
+  if @notice is some(:out_of_breath) and @game.hand.breath is :ready { @notice = none }
+
   if @game.outcome() is some(outcome) and not @game.is_pulling_through() {
     @stage = :results(outcome)
     @best_score = max(@best_score, @game.score())

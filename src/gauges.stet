@@ -32,7 +32,12 @@ pub fn draw(edit frame: Frame, state: App) {
   frame.put_row(68, 0, [label("Score "), strong("{current.score()}".pad_start(4), :usual)])
 
   below = rows_above + scene.rows
-  message = if state.notice is some(notice) { announcement(notice) } else { advice(current) }
+  message = if state.notice is some(notice) {
+    announcement(notice, current)
+  } else {
+    advice(current)
+  }
+
   if state.stage is :playing { frame.put_row(1, below, [message]) }
   frame.put_row(1, below + 2, breath_gauge(current.hand))
   frame.put_row(right_column, below + 2, tremor_trace(current.hand))
@@ -65,11 +70,12 @@ fn clock(current: Game) -> List<Run> {
   [label("Shop opens in "), strong("{seconds / 60}:{(seconds % 60).zero_pad(2)}", color)]
 }
 
-fn announcement(notice: Notice) -> Run {
+fn announcement(notice: Notice, current: Game) -> Run {
+  remedy = if current.snips_left() > 0 { "Twist or snip" } else { "Twist" }
   match notice {
     :threaded => strong("Through!", :green)
     :missed(count) => strong(
-      "{count.with_noun("fiber", "fibers")} hit the rim and splayed. Twist or snip to narrow the tip.",
+      "{count.with_noun("fiber", "fibers")} hit the rim and splayed. {remedy} to narrow the tip.",
       :red,
     )
     :twisted => colored("You roll the tip between your fingers.", :yellow)
@@ -88,7 +94,7 @@ fn advice(current: Game) -> Run {
   } else if current.tip.width() > eye.size() {
     strong("The tip is wider than this eye. Twist it!", :yellow)
   } else if current.threaded % 2 == 0 {
-    label("The tip will swing at the needle just as it does at the chalk line.")
+    label("The tip will swing at the eye as at the chalk line, barring a twist or breath.")
   } else {
     label("A breath only lasts a second, so hold it just before the eye.")
   }
