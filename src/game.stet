@@ -57,6 +57,7 @@ pub type Game {
   claim every method except [steer] { @hand.aim == (old @hand).aim }
   claim every method except [tick, twist, snip] { @tip.fibers == (old @tip).fibers }
   claim every method except [tick, hold_breath] { @hand.breath == (old @hand).breath }
+  claim every method except [tick, twist, snip] { @twist_ticks_left == old @twist_ticks_left }
   // Only a snip changes the length of the thread.
   claim every method except [snip] { @length_cm == old @length_cm }
   // Nothing brings an ended game back, so no twist or snip could have saved one that's too frayed.
@@ -125,6 +126,7 @@ pub fn Game.hold_breath(edit self) -> Bool {
 // Returns false if there's nothing to gather, and then no time is lost.
 pub fn Game.twist(edit self) -> Bool {
   claim result == (old @tip).has_bent_fibers()
+  claim @twist_ticks_left == old @twist_ticks_left + if result { twist_ticks } else { 0 }
   claim @tip.width() <= (old @tip).width() and @tip.fibers.size == (old @tip).fibers.size
   claim every i, was in (old @tip).fibers {
     if was.bend > 0 {
@@ -144,7 +146,7 @@ pub fn Game.twist(edit self) -> Bool {
 pub fn Game.snip(edit self) -> Snip {
   claim (result is :cut) == (old @tip != Tip.fresh() and old @length_cm > snip_cm)
   claim if result is :cut {
-    @length_cm == old @length_cm - snip_cm and @tip == Tip.fresh()
+    @length_cm == old @length_cm - snip_cm and @tip == Tip.fresh() and @twist_ticks_left == 0
   } else {
     identical(self, old self)
   }
@@ -190,6 +192,18 @@ pub fn Game.tick(edit self) -> Attempt? {
   }
 
   claim if result is some(:missed(_)) { @gap == 0 and @is_backing_off }
+  claim if @is_backing_off { old @is_backing_off or result is some(:missed(_)) }
+
+  // Neither holds it up for good: a twist's wait runs down, and backing off ends at the run up.
+  claim if (old self).outcome() is none { @twist_ticks_left == max(old @twist_ticks_left - 1, 0) }
+
+  claim if (old self).outcome() is none {
+    if old @twist_ticks_left > 0 {
+      @gap == old @gap and @is_backing_off == old @is_backing_off
+    } else if old @is_backing_off {
+      if @is_backing_off { old @gap < @gap < run_up } else { @gap == run_up }
+    }
+  }
 
   // A miss frays the tip, and nothing else does. It only bends the fibers that were outside the
   // eye.
