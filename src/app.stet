@@ -58,13 +58,19 @@ pub fn App.act(edit self, action: Action) {
         == (old @game).length_cm - if (old self).is_cut_by(action) { game.snip_cm } else { 0 }
   }
 
-  // Only the keys for the tip change it.
-  claim if action is not :begin | :move(:twist | :snip) {
-    @game.tip.fibers == (old @game).tip.fibers
+  // Each move only changes what it's for.
+  claim if action is :move(move) {
+    (move is :steer(_) or @game.hand.aim == (old @game).hand.aim)
+      and (move is :hold_breath or @game.hand.breath == (old @game).hand.breath)
+      and (move is :twist | :snip or @game.tip.fibers == (old @game).tip.fibers)
+      and (move is :twist | :snip or @game.twist_ticks_left == (old @game).twist_ticks_left)
   }
 
-  // Nothing can be done to the thread during a pause.
-  claim if old @stage is not :playing and action is not :begin { @game == old @game }
+  // Nothing can be done to the thread during a pause, or by starting or ending one.
+  claim match (old @stage, action) {
+    (:playing, :move(_)) | (:results(_), :begin) => true
+    else => @game == old @game
+  }
 
   match (@stage, action) {
     (:playing, :move(move)) => @make_move(move)
@@ -102,8 +108,17 @@ fn App.make_move(edit self, move: Move) {
   }
 }
 
+// This is for the claim below, which can't call a method that edits.
+fn after_tick(take state: Game) -> Game {
+  _ = state.tick()
+  state
+}
+
 pub fn App.tick(edit self) {
   claim if old @stage is not :playing { identical(self, old self) }
+
+  // Time does just what the rules say, and never makes a move for the player.
+  claim if old @stage is :playing { @game == after_tick(old @game) }
   claim @game.length_cm == (old @game).length_cm
 
   // The clock runs for as long as the game does, and the results follow as soon as it's over.
