@@ -3,6 +3,8 @@
 ## Open questions about the spec
 - It says that *every* miss splays the tip, and that *only* fibers that hit the rim get bent. A thread that sailed over the needle's head would break one or the other. So the head is taken to reach beyond the magnified view, and any fiber that isn't inside the eye hits metal.
 - It doesn't say how needles and thread combine in the score. They're added, and one needle is worth more than a whole thread.
+- Should a tip that's no wider than an eye always have a way through? Today it doesn't, though the gauge shows green. The aim moves two dots at a time, so a tip that's exactly as wide can't be steered through at 26 of the tremor's 48 moments, even with a breath. The aim also stops short of the view's edges, which now and then keeps out a narrower, lopsided tip. With no snip left, eight straight fibers at the last eye can mean a last attempt that no keys can win. The alternative is to steer by single dots, over a wider range, which takes twice the presses or a second pair of keys.
+- Should the tip be drawn at the hand's height as soon as it's through an eye? Today it glides there over about a second, in which nothing is judged, and hard steering can put it about 20 dots off. The alternative is a jump, which would draw the fibers across the metal that they've just cleared.
 
 ## Rules that must always hold
 1. A needle is threaded when every fiber passes inside its eye, and never otherwise.
@@ -14,6 +16,8 @@
 7. What I see is what counts: the fibers and the eye are drawn where the rules have them.
 8. The guides don't lie: the dotted line is at my aim, the chalk line is one repeat of the tremor before the needle, and the tremor gauge rises when the tip does.
 9. A game ends only when all twelve are threaded, the shop opens, or the tip can never go through the next eye.
+10. The game doesn't run on while the terminal is too small to show it, or has stopped taking its frames.
+11. What a message says is true for as long as it's shown.
 
 ## Other rules
 - Every game has the same needles and the same tremor. Nothing is saved, so the best score lasts until the program quits.
@@ -22,10 +26,10 @@
 - A twist gathers each bent fiber by two dots, and holds the thread for about a third of a second. The clock and the tremor go on. The waits of several twists add up, and a snip ends them.
 - A twist with nothing bent, or a snip of a fresh tip, is refused and costs nothing. The last 15 cm can't be snipped.
 - A game ends early if the tip has more fibers than the next eye can hold and there's no snip left.
-- The aim moves two dots at a time, so a tip that's exactly as wide as an eye only fits at some moments of the tremor. The game goes on even if this attempt can't meet one.
-- For about a second after a needle is threaded, the tip is drawn gliding from where it went through to where the hand has it. Nothing is judged in that stretch.
+- Bent fibers are yellow. A character has only one color, so a straight fiber that shares one with them looks yellow too.
 - The tremor gauge shows the full tremor, even while a breath is held.
 - A needle that's threaded on the clock's last tick counts.
 - A terminal doesn't report a key's release, so one press of Space holds a whole breath.
 - Esc pauses too, and so does making the terminal smaller than 80 by 24. Until it's enlarged, no key of the game's works but Q. In a larger one, the game is centered.
-- The clock counts ticks, 25 a second, so a terminal that can't keep up slows the whole game and doesn't skip any of it.
+- The clock counts ticks, 25 a second, so a terminal that can't keep up slows the whole game and doesn't skip any of it. Full speed takes about 110 KB a second. A frame counts as shown once it's been taken, so the game can't tell if something on the way, such as ssh, is still holding it.
+- The clock stops while the program is suspended, and goes on as soon as it's resumed.

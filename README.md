@@ -21,11 +21,11 @@ You score 100 for each needle, and 1 for each centimeter left. The tremor repeat
 - When the tip reaches a needle, it's threaded if every fiber is inside the eye, and not otherwise. No key threads one.
 - Each fiber that hits the rim moves outward, and the others stay as they were. The fiber that a miss adds is on the side of the outermost one that hit, and is bent out past where that one was. So a side that hit nothing doesn't change.
 - A miss leaves the tip wider, with one more fiber. A twist brings every bent fiber inward, and never widens the tip or removes a fiber.
-- A snip takes exactly 15 cm and gives a fresh tip. It's refused only if the tip is already fresh or it's the last 15 cm, and then it changes nothing. Nothing else in a game changes the length, and a game is only replaced after its results.
+- Every snip takes exactly the same length and gives a fresh tip. It's refused only if the tip is already fresh or it would leave no thread, and then it changes nothing. Nothing else in a game changes the length, and a game is only replaced after its results.
 - The tremor moves one step around a fixed pattern at each tick of the game's clock. A held breath cuts it to a third or less, always runs down, and can't be stretched by pressing again.
-- The thread advances one dot at each of those ticks, unless a twist or a miss holds it up. Only steering moves your aim, and nothing moves during a pause.
+- The thread advances one dot at each of those ticks, unless a twist or a miss holds it up, and neither holds it for good. Only steering moves your aim, and nothing moves during a pause or as it ends. The game never twists or holds a breath for you.
 - A game ends for three reasons and no other: all twelve are threaded, the time is up, or the tip has more fibers than the next eye is wide and there's no snip left. Such a tip would miss at every height, however it's twisted. The results only come after one of the three, and are given the right one.
-- A tip can fit an eye at some height exactly when it's no wider than the eye. That doesn't say that your aim and the tremor will bring it to that height.
+- A tip can fit an eye at some height exactly when it's no wider than the eye. Your aim and the tremor can't always bring it to that height, as NOTES.md explains.
 - More needles always score higher, and with as many needles, more thread does.
 
 Three things are proved of the screen, and each proof stops at the numbers that the drawing code is given:
@@ -36,9 +36,10 @@ Three things are proved of the screen, and each proof stops at the numbers that 
 ## What's only tested
 - Turning those numbers into characters. The tests read the picture back at each tick of a perfect game and of generated ones, and compare the fibers' ends with the rules. They also check each eye's opening, and that the thread lies inside the last eye that it went through.
 - The dotted line and the chalk line. A test player who goes only by the picture threads all twelve.
-- The gauges, including the tremor gauge's bars and its mark, the advice and the cards.
+- The gauges, including the tremor gauge's bars and its mark, the advice and the cards. In generated games, what the screen says about the keys is compared with what they'd do.
+- That the game waits for a slow or frozen terminal, and that keys leave it alone in one that's too small.
 - Which key does what, and the pace of 25 ticks a second.
-- The exact times, bends and points, what a fresh tip is, the wait for the next breath, and that the game can be won.
+- The exact times, lengths, bends and points, what a fresh tip is, the wait for the next breath, and that the game can be won.
 
 Overflow and indexes that the compiler can't show to be safe are checked at run time. Nothing is proved about panics.
 

@@ -98,7 +98,7 @@ test "the game ends as soon as the tip can never fit" {
   expect state.outcome() == :too_frayed and state.score() == 1115
 }
 
-test "a tip with as many fibers as the last eye is wide can still go through" {
+test "a tip with as many fibers as the last eye is wide fits if it arrives at the right moment" {
   var state = with_no_snips_left()
   while state.threaded < 11 { expect attempt(edit state, expert_steering) == :threaded }
   for _ in 0..2 { _ = attempt(edit state, steering_away) }
