@@ -1,4 +1,5 @@
 // These tests run the real main on a fake terminal. Time is simulated, so waiting takes no time.
+import sim
 import sockets { FakeSignals }
 import system { FakeEnv, FakeLog, FakeStdin, FakeStdout }
 import tasks
@@ -65,29 +66,34 @@ test "the game waits for a terminal that freezes for twenty seconds" {
 
 type Lag = Int where 0 <= it <= 3000
 
-// A terminal that takes each of these times in turn, in milliseconds, over what it's sent.
-type SlowTerminal { lags: [Lag; 5] }
+// A terminal that takes each of these times in turn, in milliseconds, over what it's sent. Its
+// player quits once the test has had `frames_wanted` frames.
+type SlowTerminal { lags: [Lag; 5], frames_wanted: Int }
 
 SlowTerminal is Stdout {
   forward write, flush
 
   fn write_unbuffered(self, data: [u8], more_ms: Int) -> Stdout.write_unbuffered {
-    lag = @lags[Stdout.write_unbuffered.calls.size % @lags.size]
-    _ = tasks.sleep(Duration.from_ms(lag))
+    frames = Stdout.write_unbuffered.calls.size
+    _ = tasks.sleep(Duration.from_ms(@lags[frames % @lags.size]))
+    if frames + 1 == @frames_wanted { Stdin.after(0ms, "q") }
     Stdout.write_unbuffered(data, more_ms)
   }
 }
 
-// Begins a game, watches it for long enough, and returns the first ten frames that were drawn.
+// Begins a game, and returns the first ten frames that were drawn.
 fn first_frames(lags: [Lag; 5]) -> List<List<u8>> {
   earlier = Stdout.write_unbuffered.calls.size
   Stdin.after(10s, "\r")
-  Stdin.after(11s + Duration.from_ms(3 * lags.sum()), "q")
-  with Stdout = SlowTerminal { lags } { expect main() == 0 }
+  with Stdout = SlowTerminal { lags, frames_wanted: earlier + 10 } { expect main() == 0 }
   Stdout.write_unbuffered.calls[earlier..earlier + 10].map(call => copy call.args.data)
 }
 
 test "however slow a terminal is, it shows the frames that a fast one does" (lags: [Lag; 5]) {
   run_as_written()
+
+  // A fake keyboard takes 2 ms to give up a key that's waiting, and a real one doesn't. If each
+  // frame ended just before a tick, the Q would never be read.
+  sim.set_max_delay(0ms)
   expect first_frames(lags) == first_frames([0; 5])
 }
