@@ -1,12 +1,12 @@
 // The state of the interface, and what the player can do to it. There are no ports here.
 import ./game { Game, Outcome }
-import ./hand { Direction }
+import ./hand { Step }
 import ./tip { Tip }
 
 const notice_ticks = 2 * game.ticks_per_second
 
 pub type Stage = introduction | playing | paused | results(Outcome)
-pub type Move = steer(Direction) | hold_breath | twist | snip
+pub type Move = steer(Step) | hold_breath | twist | snip
 pub type Action = move(Move) | begin | toggle_pause
 
 // Something that has just happened, or the reason that a key did nothing.
@@ -92,7 +92,7 @@ pub fn App.pause(edit self) {
 fn App.make_move(edit self, move: Move) {
   if @game.outcome() is not none { return }
   match move {
-    :steer(direction) => @game.steer(direction)
+    :steer(step) => @game.steer(step)
     :hold_breath => {
       // Space repeats while it's down, which needs no complaint until the breath has run out.
       if not @game.hold_breath() and @game.hand.breath is :recovering(_) {

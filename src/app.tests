@@ -7,10 +7,10 @@ fn App.playing() -> App {
 }
 
 // Plays until the tip reaches a needle, or the game ends.
-fn App.attempt(edit self, steering: fn(Game) -> Direction?) {
+fn App.attempt(edit self, steering: fn(Game) -> Step?) {
   before = (@game.threaded, @game.tip.fibers.size)
   while @game.outcome() is none and (@game.threaded, @game.tip.fibers.size) == before {
-    if steering(@game) is some(direction) { @act(:move(:steer(direction))) }
+    if steering(@game) is some(step) { @act(:move(:steer(step))) }
     @tick()
   }
 }

@@ -1,6 +1,6 @@
 // One morning's work: the thread goes from needle to needle until the shop opens. Nothing here
 // knows about the screen or the real clock.
-import ./hand { Direction, Hand }
+import ./hand { Step, Hand }
 import ./needles { Eye }
 import ./tip { Tip, is_inside, is_split_off }
 
@@ -114,7 +114,7 @@ pub proof fn needles_count_first(better: Game, worse: Game) {
   }
 }
 
-pub fn Game.steer(edit self, direction: Direction) { @hand.steer(direction) }
+pub fn Game.steer(edit self, step: Step) { @hand.steer(step) }
 
 pub fn Game.hold_breath(edit self) -> Bool {
   claim result == ((old @hand).breath is :ready)

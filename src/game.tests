@@ -118,9 +118,7 @@ test "a fresh tip can be steered into every eye, wherever the tremor is" {
   var steered = Hand.new(), probe = Tip.fresh()
   for _ in 0..each(0..hand.tremor_period) { steered.tick() }
   for _ in 0..30 {
-    if players.steering_toward(steered.height(), eye.middle()) is some(direction) {
-      steered.steer(direction)
-    }
+    if players.steering_toward(steered.height(), eye.middle()) is some(step) { steered.steer(step) }
   }
 
   expect probe.push_at(eye, steered.height()) == 0
@@ -131,7 +129,7 @@ fn play_carefully(holds_breath: Bool) -> Game {
   var state = Game.new()
   while state.outcome() is none {
     eye = state.next_eye() else panic("the game isn't over")
-    if beginner_steering(state) is some(direction) { state.steer(direction) }
+    if beginner_steering(state) is some(step) { state.steer(step) }
     if holds_breath and state.gap == 12 and not state.is_backing_off { _ = state.hold_breath() }
     if state.tip.fibers.size > eye.size() - 2 { _ = state.snip() }
     _ = state.twist()
@@ -149,7 +147,7 @@ test "care and a held breath go a long way, but the last eye takes a knowledge o
 test "the tip swings at the needle as it did at the chalk line, one period earlier" {
   var state = Game.new(), at_chalk: Int? = none
   while state.outcome() is none {
-    if expert_steering(state) is some(direction) { state.steer(direction) }
+    if expert_steering(state) is some(step) { state.steer(step) }
     if state.tick() is not none { expect at_chalk.take() == state.hand.tremor() }
     if state.gap == hand.tremor_period { at_chalk = state.hand.tremor() }
   }

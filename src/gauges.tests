@@ -84,11 +84,11 @@ test "the breath's bar empties while it's held, and fills as it comes back" {
 }
 
 // Plays until the tip has missed a needle.
-fn miss(edit state: App, steering: fn(Game) -> hand.Direction?) {
+fn miss(edit state: App, steering: fn(Game) -> hand.Step?) {
   fibers = state.game.tip.fibers.size
   while state.game.tip.fibers.size == fibers {
     expect state.stage == :playing
-    if steering(state.game) is some(direction) { state.act(:move(:steer(direction))) }
+    if steering(state.game) is some(step) { state.act(:move(:steer(step))) }
     state.tick()
   }
 }

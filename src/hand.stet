@@ -7,8 +7,6 @@ pub const max_tremor = 10
 pub const hold_ticks = 25
 pub const recovery_ticks = 200
 
-const steering_step = 2
-
 // These keep a fresh tip in view however it trembles.
 const highest_aim = 14
 const lowest_aim = 58
@@ -26,7 +24,12 @@ pub const pattern: [Tremor; tremor_period] = [
   -5, -4, -2, 0, 2, 4, 5, 6, 6, 6, 6, 5, 4, 3, 2, 1,
 ]
 
-pub type Direction = up | down
+// What one press of a steering key does to the aim.
+pub table Step | dots: Int {
+  up           | -2
+  down         | 2
+}
+
 pub type Breath = ready | held(HoldLeft) | recovering(RecoveryLeft)
 
 pub type Hand {
@@ -56,9 +59,8 @@ pub fn Hand.height(self) -> Int {
   @aim + @tremor()
 }
 
-pub fn Hand.steer(edit self, direction: Direction) {
-  step = if direction is :up { -steering_step } else { steering_step }
-  @aim = (@aim + step).clamp(highest_aim, lowest_aim)
+pub fn Hand.steer(edit self, step: Step) {
+  @aim = (@aim + step.dots).clamp(highest_aim, lowest_aim)
 }
 
 // Returns false if the last breath hasn't been recovered yet.

@@ -9,10 +9,10 @@ fn Hand.watch(edit self, ticks: Size) -> List<Int> {
   seen
 }
 
-test "the tremor repeats exactly, however the hand is steered" (moves: List<Direction>) {
+test "the tremor repeats exactly, however the hand is steered" (moves: List<Step>) {
   var hand = Hand.new()
   first = hand.watch(tremor_period)
-  for direction in moves { hand.steer(direction) }
+  for step in moves { hand.steer(step) }
   expect hand.watch(tremor_period) == first
   expect first.min() == -10 and first.max() == 10
 }

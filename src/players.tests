@@ -1,21 +1,22 @@
 // Ways of playing, for the tests to share.
 import ./game { Attempt, Game }
-import ./hand { Direction }
+import ./hand { Step }
 import ./needles
+import ./tip { Side }
 
 // Returns the key that moves `aim` toward `target`, or none if it's as near as it can get.
-pub fn steering_toward(aim: Int, target: Int) -> Direction? {
+pub fn steering_toward(aim: Int, target: Int) -> Step? {
   if aim > target + 1 { :up } else if aim < target - 1 { :down } else { none }
 }
 
 // A beginner aims at the middle of the eye, and ignores the tremor.
-pub fn beginner_steering(state: Game) -> Direction? {
+pub fn beginner_steering(state: Game) -> Step? {
   eye = try state.next_eye()
   steering_toward(state.hand.aim, eye.middle())
 }
 
 // An expert has learned the tremor, and allows for where it will be at the needle.
-pub fn expert_steering(state: Game) -> Direction? {
+pub fn expert_steering(state: Game) -> Step? {
   eye = try state.next_eye()
   tremor = hand.pattern[(state.hand.phase + state.gap) % hand.tremor_period]
   steering_toward(state.hand.aim, eye.middle() - tremor)
@@ -23,34 +24,37 @@ pub fn expert_steering(state: Game) -> Direction? {
 
 // Aims to pass the top or bottom rim with `room` dots to spare, or one more, since the aim moves by
 // two. With less than no room, the tip grazes that rim.
-pub fn steering_by_rim(state: Game, rim: Direction, room: Int) -> Direction? {
+pub fn steering_by_rim(state: Game, rim: Side, room: Int) -> Step? {
   eye = try state.next_eye()
   axis = state.hand.aim + hand.pattern[(state.hand.phase + state.gap) % hand.tremor_period]
   ends = state.tip.fibers.map(fiber => fiber.height(axis))
-  spare = if rim is :up { (try ends.min()) - eye.top } else { eye.bottom - 1 - try ends.max() }
-  if spare > room + 1 { return rim }
-  if spare >= room { none } else if rim is :up { :down } else { :up }
+  spare = if rim is :upper { (try ends.min()) - eye.top } else { eye.bottom - 1 - try ends.max() }
+  if spare > room + 1 {
+    return if rim is :upper { :up } else { :down }
+  }
+
+  if spare >= room { none } else if rim is :upper { :down } else { :up }
 }
 
-pub fn no_steering(_state: Game) -> Direction? { none }
+pub fn no_steering(_state: Game) -> Step? { none }
 
 // This heads for whichever edge is farther from the eye, so it always misses.
-pub fn steering_away(state: Game) -> Direction? {
+pub fn steering_away(state: Game) -> Step? {
   eye = try state.next_eye()
   if eye.middle() < needles.view_height / 2 { :down } else { :up }
 }
 
 // Plays until the tip reaches a needle. Returns none if the game ends first.
-pub fn attempt(edit state: Game, steering: fn(Game) -> Direction?) -> Attempt? {
+pub fn attempt(edit state: Game, steering: fn(Game) -> Step?) -> Attempt? {
   while state.outcome() is none {
-    if steering(state) is some(direction) { state.steer(direction) }
+    if steering(state) is some(step) { state.steer(step) }
     if state.tick() is some(result) { return result }
   }
 
   none
 }
 
-pub fn play_out(steering: fn(Game) -> Direction?) -> Game {
+pub fn play_out(steering: fn(Game) -> Step?) -> Game {
   var state = Game.new()
   while attempt(edit state, steering) is not none {}
   state

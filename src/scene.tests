@@ -1,4 +1,5 @@
 import ./players
+import ./tip { Side }
 
 // What a player sees, read back from the characters and their colors. Positions are in dots.
 type Sight {
@@ -118,7 +119,7 @@ fn tick_and_look(edit state: Game) {
 test "at every tick of a perfect game, the picture agrees with the rules" {
   var state = Game.new()
   while state.outcome() is none or state.is_pulling_through() {
-    if players.expert_steering(state) is some(direction) { state.steer(direction) }
+    if players.expert_steering(state) is some(step) { state.steer(step) }
     tick_and_look(edit state)
   }
 
@@ -126,14 +127,14 @@ test "at every tick of a perfect game, the picture agrees with the rules" {
 }
 
 test "so it does when a lopsided tip scrapes through and is pulled hard the other way" {
-  (toward, away) = each((hand.Direction.up, hand.Direction.down), (:down, :up))
+  (toward, away) = each((Side.upper, hand.Step.down), (:lower, :up))
   var state = Game.new()
 
   // Graze one rim of the first eye, and then come as near to that rim as the bent tip can.
   expect players.attempt(edit state, now => players.steering_by_rim(now, toward, -2))
     is some(:missed(_))
   while state.threaded == 0 and state.outcome() is none {
-    if players.steering_by_rim(state, toward, 0) is some(direction) { state.steer(direction) }
+    if players.steering_by_rim(state, toward, 0) is some(step) { state.steer(step) }
     tick_and_look(edit state)
   }
 
@@ -143,7 +144,7 @@ test "so it does when a lopsided tip scrapes through and is pulled hard the othe
 }
 
 type Key = breath | twist | snip
-type Steering = well | lean(hand.Direction) | graze(hand.Direction) | scrape(hand.Direction)
+type Steering = well | lean(hand.Step) | graze(Side) | scrape(Side)
 type Few = Int where 0 <= it <= 11
 
 test "so it does whatever keys are pressed" (needles_done: Few, stretches: [(Key?, Steering); 12]) {
@@ -159,14 +160,14 @@ test "so it does whatever keys are pressed" (needles_done: Few, stretches: [(Key
     }
 
     for _ in 0..35 {
-      direction: hand.Direction? = match steering {
+      pressed: hand.Step? = match steering {
         :well => players.expert_steering(state)
-        :lean(side) => side
+        :lean(step) => step
         :graze(rim) => players.steering_by_rim(state, rim, -2)
         :scrape(rim) => players.steering_by_rim(state, rim, 0)
       }
 
-      if direction is some(side) { state.steer(side) }
+      if pressed is some(step) { state.steer(step) }
       tick_and_look(edit state)
     }
   }
@@ -229,9 +230,7 @@ test "a player who goes by the guides and the picture alone threads all twelve" 
     opening = all_heights.filter(y => not sight.metal.has((needle, y)))
     target = opening[opening.size / 2] - swing
     for _ in 0..22 {
-      if players.steering_toward(sight.dotted_line(), target) is some(direction) {
-        state.steer(direction)
-      }
+      if players.steering_toward(sight.dotted_line(), target) is some(step) { state.steer(step) }
 
       sight = Sight.of(state)
     }

@@ -188,8 +188,8 @@ test "whatever is typed while the game can't be seen, it's found as it was left"
 test "the results add up, and Enter starts afresh but keeps the best score" {
   var sitting = Sitting.playing()
   while sitting.state.stage is :playing {
-    if players.expert_steering(sitting.state.game) is some(direction) {
-      sitting.press(if direction is :up { "k" } else { "j" })
+    if players.expert_steering(sitting.state.game) is some(step) {
+      sitting.press(if step is :up { "k" } else { "j" })
     }
 
     sitting.wait(1)
@@ -209,12 +209,12 @@ test "the results add up, and Enter starts afresh but keeps the best score" {
 }
 
 // Steers with the keys until the tip reaches a needle, without drawing each tick.
-fn Sitting.attempt(edit self, steering: fn(game.Game) -> hand.Direction?) {
+fn Sitting.attempt(edit self, steering: fn(game.Game) -> hand.Step?) {
   before = (@state.game.threaded, @state.game.tip.fibers.size)
   while (@state.game.threaded, @state.game.tip.fibers.size) == before {
     expect @state.stage == :playing
-    if steering(@state.game) is some(direction) {
-      @press(if direction is :up { "k" } else { "j" })
+    if steering(@state.game) is some(step) {
+      @press(if step is :up { "k" } else { "j" })
     }
 
     @state.tick()
