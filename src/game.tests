@@ -158,3 +158,91 @@ test "a needle that's threaded on the last tick counts" {
   expect attempt(edit state, expert_steering) == :threaded
   expect state.ticks_left == 0 and state.outcome() == :all_threaded
 }
+
+// Returns the game at each aim that the keys can reach, from the top down.
+fn at_every_aim(state: Game) -> List<Game> {
+  var found: List<Game> = [state], tried = 0
+  while tried < found.size {
+    for step in Step.all {
+      var steered = copy found[tried]
+      steered.steer(step)
+      if not found.any(other => other.hand.aim == steered.hand.aim) { found.push(steered) }
+    }
+
+    tried += 1
+  }
+
+  found.sorted_by(steered => steered.hand.aim)
+}
+
+// Returns the aims that the keys can reach and that thread the next needle, with no breath.
+fn ways_through(state: Game) -> List<Int> {
+  var aims = List<Int>(), games = at_every_aim(state)
+  for edit steered in games {
+    if attempt(edit steered, no_steering) == :threaded { aims.push(steered.hand.aim) }
+  }
+
+  aims
+}
+
+fn attempt_at(edit state: Game, aim: Int) -> Attempt? {
+  attempt(edit state, now => players.steering_toward(now.hand.aim, aim))
+}
+
+// Misses the first needle twice on its top rim, twists the tip straight, and threads eleven.
+fn with_eight_fibers_for_the_last_eye() -> Game {
+  var state = Game.new()
+  for aim in [22, 20] {
+    expect attempt_at(edit state, aim) is some(:missed(_))
+    for _ in 0..3 { expect state.twist() }
+  }
+
+  expect state.tip.fibers.map(fiber => fiber.height(0)).sorted() == [-5, -4, -3, -2, -1, 0, 1, 2]
+  for aim in [22, 42, 26, 54, 28, 40, 48, 20, 44, 28, 56] {
+    expect attempt_at(edit state, aim) == :threaded
+  }
+
+  state
+}
+
+test "eight straight fibers have a way through the last eye, which is eight wide" {
+  var state = with_eight_fibers_for_the_last_eye()
+  expect ways_through(state) == [27]
+  expect attempt_at(edit state, each(26, 28)) == :missed(1)
+  expect state.ticks_left == 3000 - 1764 and state.hand.tremor() == 2
+}
+
+// Returns a game whose tip reaches this needle at the next tick, with the tremor at this phase.
+fn arriving(splayed: Tip, threaded: Threaded, phase: hand.Phase) -> Game {
+  var trembling = Hand.new()
+  while (trembling.phase + 1) % hand.tremor_period != phase { trembling.tick() }
+  Game { tip: splayed, hand: trembling, threaded, gap: 1 }
+}
+
+// Grazes a rim with one side of a fresh tip, until that side reaches this far.
+fn lopsided(side: tip.Side, reach: Int) -> Tip {
+  eye = needles.eyes[0]
+  var splayed = Tip.fresh()
+  while splayed.width() < reach + 3 {
+    while splayed.has_bent_fibers() { splayed.gather() }
+    lanes = splayed.width() - 3
+    axis = if side is :upper { eye.top + lanes - 1 } else { eye.bottom - lanes + 1 }
+    expect splayed.push_at(eye, axis) == 1
+  }
+
+  expect splayed.width() == reach + 3
+  splayed
+}
+
+test "a lopsided tip has a way through when the tremor swings it the wrong way" {
+  (side, reach, threaded, tremor, aim) =
+    each((tip.Side.upper, 13, 6, -10, 67), (:lower, 25, 0, 10, 5))
+
+  phase = hand.pattern.find_where(swing => swing == tremor) else panic("it swings that far")
+  expect ways_through(arriving(lopsided(side, reach), threaded, phase)) == [aim]
+}
+
+test "so has one that's narrower than the eye" {
+  // The seventh eye is 16 wide, and the tremor is 10 upward.
+  expect ways_through(arriving(lopsided(:upper, 11), threaded: 6, phase: 6)) == [65, 66, 67]
+}
