@@ -1,6 +1,6 @@
 // One morning's work: the thread goes from needle to needle until the shop opens. Nothing here
 // knows about the screen or the real clock.
-import ./hand { Step, Hand }
+import ./hand { Aim, Hand, Step, Tremor }
 import ./needles { Eye }
 import ./tip { Tip, is_inside, is_split_off }
 
@@ -115,6 +115,33 @@ pub proof fn needles_count_first(better: Game, worse: Game) {
 }
 
 pub fn Game.steer(edit self, step: Step) { @hand.steer(step) }
+
+// This is for claims, which can't call a method that edits.
+pub fn after_step(take state: Game, step: Step) -> Game {
+  state.steer(step)
+  state
+}
+
+// A tip that's no wider than the next eye has an aim that takes it through, whatever the tremor.
+pub proof fn way_through(state: Game, tremor: Tremor) {
+  claim if state.next_eye() is some(eye) and state.tip.width() <= eye.size() {
+    any aim: Aim {
+      every fiber in state.tip.fibers { is_inside(fiber, eye, aim + tremor) }
+    }
+  }
+
+  if state.next_eye() is some(eye) and state.tip.width() <= eye.size() {
+    aim: Aim = eye.top + state.tip.reach(:upper) - tremor
+    prove every fiber in state.tip.fibers { is_inside(fiber, eye, aim + tremor) }
+  }
+}
+
+// Some step always brings the aim nearer to any other, so enough of them get it there.
+pub proof fn every_aim_is_in_reach(state: Game, target: Aim) {
+  claim state.hand.aim == target or any step in Step.all {
+    (after_step(state, step).hand.aim - target).abs() < (state.hand.aim - target).abs()
+  }
+}
 
 pub fn Game.hold_breath(edit self) -> Bool {
   claim result == ((old @hand).breath is :ready)

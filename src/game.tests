@@ -219,18 +219,21 @@ fn arriving(splayed: Tip, threaded: Threaded, phase: hand.Phase) -> Game {
   Game { tip: splayed, hand: trembling, threaded, gap: 1 }
 }
 
+// Has the outermost fiber on one side hit a rim.
+fn graze(edit splayed: Tip, side: tip.Side) {
+  axis = if side is :upper { splayed.reach(side) - 1 } else { 73 - splayed.reach(side) }
+  expect splayed.push_at(Eye { top: 0, bottom: 72 }, axis) > 0
+}
+
 // Grazes a rim with one side of a fresh tip, until that side reaches this far.
 fn lopsided(side: tip.Side, reach: Int) -> Tip {
-  eye = needles.eyes[0]
   var splayed = Tip.fresh()
-  while splayed.width() < reach + 3 {
+  while splayed.reach(side) < reach {
     while splayed.has_bent_fibers() { splayed.gather() }
-    lanes = splayed.width() - 3
-    axis = if side is :upper { eye.top + lanes - 1 } else { eye.bottom - lanes + 1 }
-    expect splayed.push_at(eye, axis) == 1
+    graze(edit splayed, side)
   }
 
-  expect splayed.width() == reach + 3
+  expect splayed.reach(side) == reach and splayed.width() == reach + 3
   splayed
 }
 
@@ -245,4 +248,24 @@ test "a lopsided tip has a way through when the tremor swings it the wrong way" 
 test "so has one that's narrower than the eye" {
   // The seventh eye is 16 wide, and the tremor is 10 upward.
   expect ways_through(arriving(lopsided(:upper, 11), threaded: 6, phase: 6)) == [65, 66, 67]
+}
+
+type EyeIndex = Int where 0 <= it < needles.count
+type Graze { rim: tip.Side, is_twisted_after: Bool }
+type Grazes = List<Graze> where it.size <= 8
+
+test "a tip that's twisted just until the eye turns green has a way through" (
+  grazes: Grazes,
+  threaded: EyeIndex,
+  phase: hand.Phase,
+) {
+  eye = needles.eyes[threaded]
+  var splayed = Tip.fresh()
+  for Graze { rim, is_twisted_after } in grazes.first_items(eye.size() - 6) {
+    graze(edit splayed, rim)
+    if is_twisted_after { splayed.gather() }
+  }
+
+  while splayed.width() > eye.size() { splayed.gather() }
+  expect not ways_through(arriving(splayed, threaded, phase)).is_empty()
 }

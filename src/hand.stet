@@ -13,7 +13,7 @@ const lowest_aim = 58
 
 pub type Tremor = Int where -max_tremor <= it <= max_tremor
 pub type Phase = Int where 0 <= it < tremor_period
-type Aim = Int where highest_aim <= it <= lowest_aim
+pub type Aim = Int where highest_aim <= it <= lowest_aim
 type HoldLeft = Int where 1 <= it <= hold_ticks
 type RecoveryLeft = Int where 1 <= it <= recovery_ticks
 

@@ -49,6 +49,12 @@ spec fn fills_its_lanes(fibers: [Fiber], side: Side) -> Bool {
 pub type Tip { pub readonly fibers: List<Fiber> }
   // There's a fiber on each side of the axis, so bending the outermost one widens the tip.
   claim @fibers.size >= 2 and @fibers[0].side is :upper and @fibers[1].side is :lower
+  // No side is ever thinner than a fresh tip's, which limits how near a rim the axis has to go.
+  claim @fibers.size >= 6
+    and @fibers[4].side is :upper
+    and @fibers[4].lane == 2
+    and @fibers[5].side is :lower
+    and @fibers[5].lane == 2
   claim fills_its_lanes(@fibers, :upper) and fills_its_lanes(@fibers, :lower)
 
 pub fn Tip.fresh() -> Tip {
@@ -65,7 +71,7 @@ pub fn Tip.fresh() -> Tip {
 }
 
 // Returns how far the outermost fiber on one side reaches.
-fn Tip.reach(self, side: Side) -> Int {
+pub fn Tip.reach(self, side: Side) -> Int {
   claim every fiber in @fibers {
     if fiber.side == side { fiber.reach() <= result }
   }
