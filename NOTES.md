@@ -3,7 +3,6 @@
 ## Open questions about the spec
 - It says that *every* miss splays the tip, and that *only* fibers that hit the rim get bent. A thread that sailed over the needle's head would break one or the other. So the head is taken to reach beyond the magnified view, and any fiber that isn't inside the eye hits metal.
 - It doesn't say how needles and thread combine in the score. They're added, and one needle is worth more than a whole thread.
-- Should a tip that's no wider than an eye always have a way through? Today it doesn't, though the gauge shows green. The aim moves two dots at a time, so a tip that's exactly as wide can't be steered through at 26 of the tremor's 48 moments, even with a breath. The aim also stops short of the view's edges, which now and then keeps out a narrower, lopsided tip. With no snip left, eight straight fibers at the last eye can mean a last attempt that no keys can win. The alternative is to steer by single dots, over a wider range, which takes twice the presses or a second pair of keys.
 - Should the tip be drawn at the hand's height as soon as it's through an eye? Today it glides there over about a second, in which nothing is judged, and hard steering can put it about 20 dots off. The alternative is a jump, which would draw the fibers across the metal that they've just cleared.
 
 ## Rules that must always hold
@@ -18,9 +17,12 @@
 9. A game ends only when all twelve are threaded, the shop opens, or the tip can never go through the next eye.
 10. The game doesn't run on while the terminal is too small to show it, or has stopped taking its frames.
 11. What a message says is true for as long as it's shown.
+12. If the tip is no wider than the next eye, then at every moment of the tremor there's an aim that takes it through without a breath, and the keys can reach that aim from any other.
 
 ## Other rules
 - Every game has the same needles and the same tremor. Nothing is saved, so the best score lasts until the program quits.
+- The aim goes from 4 to 68, in dots from the top of the view, and starts at 36. A press that would go past an end stops at that end.
+- A nudge is steering like any other. It costs nothing, and works just when the arrows do, which includes a twist's wait and backing off.
 - A fresh tip has six fibers. At a miss, outer fibers bend more than inner ones, and the outermost of those that hit splits in two. If several reach as far, the oldest splits.
 - After a miss, the thread backs off and tries the same needle again. That costs about five seconds, and no thread.
 - A twist gathers each bent fiber by two dots, and holds the thread for about a third of a second. The clock and the tremor go on. The waits of several twists add up, and a snip ends them.

@@ -105,7 +105,7 @@ test "a tip with as many fibers as the last eye is wide fits if it arrives at th
   while state.twist() {}
   expect state.tip.width() == 8 and state.outcome() is none
 
-  // Only the height 29 fits. The aim is always even, so it takes a moment when the tremor is odd.
+  // Only the height 29 fits, so an even aim takes a moment when the tremor is odd.
   var placed = Hand.new()
   while placed.aim > 20 { placed.steer(:up) }
   while hand.pattern[placed.phase + 1] != 9 { placed.tick() }
@@ -186,7 +186,7 @@ fn ways_through(state: Game) -> List<Int> {
 }
 
 fn attempt_at(edit state: Game, aim: Int) -> Attempt? {
-  attempt(edit state, now => players.steering_toward(now.hand.aim, aim))
+  attempt(edit state, now => players.steering_to(now.hand.aim, aim))
 }
 
 // Misses the first needle twice on its top rim, twists the tip straight, and threads eleven.
@@ -208,8 +208,10 @@ fn with_eight_fibers_for_the_last_eye() -> Game {
 test "eight straight fibers have a way through the last eye, which is eight wide" {
   var state = with_eight_fibers_for_the_last_eye()
   expect ways_through(state) == [27]
-  expect attempt_at(edit state, each(26, 28)) == :missed(1)
+  aim = each(26, 27, 28)
+  expect attempt_at(edit state, aim) == if aim == 27 { :threaded } else { :missed(1) }
   expect state.ticks_left == 3000 - 1764 and state.hand.tremor() == 2
+  expect state.score() == if aim == 27 { 1290 } else { 1190 }
 }
 
 // Returns a game whose tip reaches this needle at the next tick, with the tremor at this phase.

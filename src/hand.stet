@@ -7,9 +7,10 @@ pub const max_tremor = 10
 pub const hold_ticks = 25
 pub const recovery_ticks = 200
 
-// These keep a fresh tip in view however it trembles.
-const highest_aim = 14
-const lowest_aim = 58
+// These leave room to bring a lopsided tip to either rim of any eye, against the full tremor. Near
+// them, the tremor can swing the tip out of view.
+const highest_aim = 4
+const lowest_aim = 68
 
 pub type Tremor = Int where -max_tremor <= it <= max_tremor
 pub type Phase = Int where 0 <= it < tremor_period
@@ -28,6 +29,8 @@ pub const pattern: [Tremor; tremor_period] = [
 pub table Step | dots: Int {
   up           | -2
   down         | 2
+  nudge_up     | -1
+  nudge_down   | 1
 }
 
 pub type Breath = ready | held(HoldLeft) | recovering(RecoveryLeft)

@@ -45,7 +45,7 @@ test "steering moves two dots, and stops at the edges" {
   hand.steer(:up)
   expect hand.height() == 34
   for _ in 0..50 { hand.steer(:up) }
-  expect hand.height() == 14
+  expect hand.height() == 4
   for _ in 0..50 { hand.steer(:down) }
-  expect hand.height() == 58
+  expect hand.height() == 68
 }

@@ -4,9 +4,16 @@ import ./hand { Step }
 import ./needles
 import ./tip { Side }
 
-// Returns the key that moves `aim` toward `target`, or none if it's as near as it can get.
+// Returns the arrow that moves `aim` toward `target`, or none if it's as near as arrows can get.
 pub fn steering_toward(aim: Int, target: Int) -> Step? {
   if aim > target + 1 { :up } else if aim < target - 1 { :down } else { none }
+}
+
+// The same, but it ends with a nudge if that's needed to get all the way.
+pub fn steering_to(aim: Int, target: Int) -> Step? {
+  if aim == target + 1 { return :nudge_up }
+  if aim == target - 1 { return :nudge_down }
+  steering_toward(aim, target)
 }
 
 // A beginner aims at the middle of the eye, and ignores the tremor.

@@ -16,6 +16,8 @@ const rows = gauges.rows_above + scene.rows + gauges.rows_below
 table action_for(key: Key) -> Action? {
   :up or :char('k' | 'K')     => :move(:steer(:up))
   :down or :char('j' | 'J')   => :move(:steer(:down))
+  :char('i' | 'I')            => :move(:steer(:nudge_up))
+  :char('m' | 'M')            => :move(:steer(:nudge_down))
   :char(' ')                  => :move(:hold_breath)
   :char('t' | 'T')            => :move(:twist)
   :char('s' | 'S')            => :move(:snip)

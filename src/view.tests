@@ -55,6 +55,26 @@ test "the arrows steer, and so do K and J" {
   expect sitting.state.game.hand.aim == 34
 }
 
+test "I and M nudge by one dot, and the arrows go on by two from there" {
+  var sitting = Sitting.playing()
+  (up, down) = each(("i", "m"), ("I", "M"))
+  for (keys, aim) in [(up, 35), (down, 36), (down, 37), ("\x1b[A", 35), ("J", 37)] {
+    sitting.press(keys)
+    expect sitting.state.game.hand.aim == aim
+  }
+}
+
+test "a press that would go past an end stops at that end" {
+  (arrow, outward, inward, end, beside) =
+    each(("\x1b[A", "i", "m", 4, 5), ("\x1b[B", "m", "i", 68, 67))
+
+  var sitting = Sitting.playing()
+  for (keys, aim) in [(arrow.repeat(50), end), (outward, end), (inward, beside), (arrow, end)] {
+    sitting.press(keys)
+    expect sitting.state.game.hand.aim == aim
+  }
+}
+
 test "the thread advances 25 dots a second, and Space holds a breath" {
   var sitting = Sitting.playing()
   sitting.wait(25)
