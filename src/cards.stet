@@ -45,6 +45,7 @@ fn introduction() -> Card {
       "any that hit the rim will splay.",
       "",
       "↑ ↓    Steer. The tremor repeats, so learn it.",
+      "I M    Nudge up or down, for a tight fit.",
       "Space  Hold your breath, for one calm second.",
       "T      Twist bent fibers back in. Costs time.",
       "S      Snip for a fresh tip. Costs {game.snip_cm} cm.",

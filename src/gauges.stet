@@ -18,6 +18,7 @@ const tremor_bars = ["▁", "▂", "▃", "▄", "▅", "▆", "▇", "█"]
 
 const key_help = [
   ("↑↓", "steer"),
+  ("I M", "nudge"),
   ("Space", "hold breath"),
   ("T", "twist"),
   ("S", "snip"),

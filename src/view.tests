@@ -133,6 +133,21 @@ test "the advice says whether a twist will be enough" {
   expect sitting.shows(["Only a snip will do"])
 }
 
+test "the introduction and the foot of the screen give the keys, and fit in 80 by 24" {
+  var sitting = Sitting.new()
+  expect sitting.shows([
+    "Needles ",
+    "THROUGH THE NEEDLE'S EYE",
+    "I M    Nudge up or down, for a tight fit.",
+    "Press Enter to begin",
+    "Tremor ",
+  ])
+
+  if each(false, true) { sitting.press("\r") }
+  expect sitting.screen().lines()[23].trim()
+    == "↑↓ steer   I M nudge   Space hold breath   T twist   S snip   P pause   Q quit"
+}
+
 test "nothing happens until Enter is pressed" {
   var sitting = Sitting.new()
   sitting.press("k tsp")
