@@ -29,18 +29,14 @@ pub fn expert_steering(state: Game) -> Step? {
   steering_toward(state.hand.aim, eye.middle() - tremor)
 }
 
-// Aims to pass the top or bottom rim with `room` dots to spare, or one more, since the aim moves by
-// two. With less than no room, the tip grazes that rim.
+// Aims to pass the top or bottom rim with `room` dots to spare. With less than no room, the tip
+// grazes that rim.
 pub fn steering_by_rim(state: Game, rim: Side, room: Int) -> Step? {
   eye = try state.next_eye()
   axis = state.hand.aim + hand.pattern[(state.hand.phase + state.gap) % hand.tremor_period]
   ends = state.tip.fibers.map(fiber => fiber.height(axis))
   spare = if rim is :upper { (try ends.min()) - eye.top } else { eye.bottom - 1 - try ends.max() }
-  if spare > room + 1 {
-    return if rim is :upper { :up } else { :down }
-  }
-
-  if spare >= room { none } else if rim is :upper { :down } else { :up }
+  steering_to(axis, if rim is :upper { axis - (spare - room) } else { axis + (spare - room) })
 }
 
 pub fn no_steering(_state: Game) -> Step? { none }

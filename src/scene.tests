@@ -74,7 +74,7 @@ test "every eye is drawn with exactly the opening that the rules use" {
 test "at a miss, each fiber's end is drawn where the rules have it" (aims: [needles.Height; 4]) {
   var state = Game.new()
   for aim in aims {
-    result = players.attempt(edit state, now => players.steering_toward(now.hand.aim, aim))
+    result = players.attempt(edit state, now => players.steering_to(now.hand.aim, aim))
     if result is not some(:missed(_)) { continue }
 
     sight = Sight.of(state)
@@ -128,10 +128,11 @@ test "at every tick of a perfect game, the picture agrees with the rules" {
 
 test "so it does when a lopsided tip scrapes through and is pulled hard the other way" {
   (toward, away) = each((Side.upper, hand.Step.down), (:lower, :up))
+  depth = each(-1, -2)
   var state = Game.new()
 
   // Graze one rim of the first eye, and then come as near to that rim as the bent tip can.
-  expect players.attempt(edit state, now => players.steering_by_rim(now, toward, -2))
+  expect players.attempt(edit state, now => players.steering_by_rim(now, toward, depth))
     is some(:missed(_))
   while state.threaded == 0 and state.outcome() is none {
     if players.steering_by_rim(state, toward, 0) is some(step) { state.steer(step) }
@@ -139,7 +140,7 @@ test "so it does when a lopsided tip scrapes through and is pulled hard the othe
   }
 
   expect state.threaded == 1 and state.tip.fibers.size == 7 and state.tip.has_bent_fibers()
-  for _ in 0..25 { state.steer(away) }
+  for _ in 0..32 { state.steer(away) }
   for _ in 0..30 { tick_and_look(edit state) }
 }
 
@@ -192,10 +193,12 @@ test "the dotted line runs ahead of the tip, where a still hand would take the m
   for _ in 0..each(0, 5, 11) { _ = players.attempt(edit state, players.expert_steering) }
   gap = each(100, 70, 30)
   while state.gap > gap { _ = state.tick() }
-  for _ in 0..22 { state.steer(:up) }
-  for _ in 0..=22 {
+  for _ in 0..32 { state.steer(:up) }
+  for aim in 4..=68 {
     sight = Sight.of(state)
-    (tip, needle, chalk_x) = (rightmost(sight.thread), sight.needle(), sight.chalk_line())
+    expect state.hand.aim == aim and sight.dotted_line() == aim
+    (tip, needle, chalk_x) = (sight.needle() - gap, sight.needle(), sight.chalk_line())
+    expect_tip_at(sight, tip, state)
     middle_fibers = ends_in_view(state.tip.fibers.filter(fiber => fiber.lane == 0), state.hand.aim)
     for (x, y) in sight.guides {
       expect x == chalk_x or (tip < x <= needle and middle_fibers.has(y))
@@ -205,7 +208,24 @@ test "the dotted line runs ahead of the tip, where a still hand would take the m
       if x % 4 == 0 and x != chalk_x { expect heights_at(sight.guides, x) == middle_fibers }
     }
 
-    state.steer(:down)
+    state.steer(:nudge_down)
+  }
+}
+
+test "at every aim, the fibers in view are where the rules have them, and a nudge shows" {
+  // A fresh tip at the top and the bottom of its swing, and a splayed one at a miss and after it.
+  ticks = each(6, 67, 100, 165)
+  var state = Game.new()
+  for _ in 0..16 { state.steer(:up) }
+  for _ in 0..ticks { _ = state.tick() }
+
+  var before = Sight {}
+  for aim in 4..=68 {
+    sight = Sight.of(state)
+    expect state.hand.aim == aim and sight != before
+    expect_tip_at(sight, 136 - state.gap, state)
+    before = sight
+    state.steer(:nudge_down)
   }
 }
 

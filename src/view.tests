@@ -55,12 +55,26 @@ test "the arrows steer, and so do K and J" {
   expect sitting.state.game.hand.aim == 34
 }
 
+// Returns the heights of the dots in a column of the view that has only the dotted line.
+fn Sitting.dotted_line(edit self) -> List<Int> {
+  screen = @screen()
+  var heights = List<Int>()
+  for row, line in screen.lines()[1..19] {
+    char = line.char_list()[60]
+    for down, bit in [1, 2, 4, 64] {
+      if char != ' ' and (Int(char) & bit) != 0 { heights.push(4 * row + down) }
+    }
+  }
+
+  heights
+}
+
 test "I and M nudge by one dot, and the arrows go on by two from there" {
   var sitting = Sitting.playing()
   (up, down) = each(("i", "m"), ("I", "M"))
   for (keys, aim) in [(up, 35), (down, 36), (down, 37), ("\x1b[A", 35), ("J", 37)] {
     sitting.press(keys)
-    expect sitting.state.game.hand.aim == aim
+    expect sitting.state.game.hand.aim == aim and sitting.dotted_line() == [aim - 1, aim]
   }
 }
 
@@ -287,6 +301,27 @@ test "the whole picture is on the screen, and is never a tick or a key behind" {
     scene.draw(edit picture, 0, sitting.state.game)
     expect sitting.state.game.ticks_left == 2999 - tick and shown[1..19] == picture.runs()[..]
   }
+}
+
+test "a tip that swings out of view stays off the lines around it, and hits metal" {
+  var sitting = Sitting.playing()
+  sitting.press(each("k", "j").repeat(16))
+
+  // The miss splays it even farther out.
+  var ticks_out_of_view = 0
+  for tick in 1..=150 {
+    sitting.wait(1)
+    if not (-3 < sitting.state.game.hand.height() < 75) { ticks_out_of_view += 1 }
+    var bare = Frame.new((80, 24))
+    gauges.draw(edit bare, sitting.state)
+    (shown, expected) = (sitting.frame().runs(), bare.runs())
+    expect shown[0] == expected[0] and shown[19..] == expected[19..]
+    if tick == 100 {
+      expect sitting.shows(["6 fibers hit the rim", "7 fibers, 16 wide"])
+    }
+  }
+
+  expect ticks_out_of_view > 0
 }
 
 test "in a larger terminal, the same screen is in the middle" {
