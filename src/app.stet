@@ -66,6 +66,15 @@ pub fn App.act(edit self, action: Action) {
       and (move is :twist | :snip or @game.twist_ticks_left == (old @game).twist_ticks_left)
   }
 
+  // Every step works for as long as a game is being played, and changes nothing else.
+  claim if action is :move(:steer(step)) {
+    if old @stage is :playing and (old @game).outcome() is none {
+      identical(self, App { ..old self, game: game.after_step(old @game, step) })
+    } else {
+      identical(self, old self)
+    }
+  }
+
   // Nothing can be done to the thread during a pause, or by starting or ending one.
   claim match (old @stage, action) {
     (:playing, :move(_)) | (:results(_), :begin) => true

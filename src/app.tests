@@ -21,7 +21,10 @@ test "after the last needle, the thread is pulled through while the clock and th
   won = state.game
   for _ in 0..24 {
     expect state.stage == :playing
-    for move in [Move.steer(:up), :hold_breath, :twist, :snip] { state.act(:move(move)) }
+    for move in [Move.steer(:up), :steer(:nudge_up), :hold_breath, :twist, :snip] {
+      state.act(:move(move))
+    }
+
     state.tick()
   }
 

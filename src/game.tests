@@ -214,6 +214,13 @@ test "eight straight fibers have a way through the last eye, which is eight wide
   expect state.score() == if aim == 27 { 1290 } else { 1190 }
 }
 
+test "a fresh tip goes through the first eye at the aims from 23 to 45" {
+  var state = Game.new()
+  expect ways_through(state) == List.filled_by(23, i => 23 + i)
+  expect attempt_at(edit state, each(22, 46)) == :missed(1)
+  expect state.hand.tremor() == -8 and state.tip.fibers.size == 7 and state.tip.width() == 12
+}
+
 // Returns a game whose tip reaches this needle at the next tick, with the tremor at this phase.
 fn arriving(splayed: Tip, threaded: Threaded, phase: hand.Phase) -> Game {
   var trembling = Hand.new()

@@ -63,6 +63,13 @@ pub fn Hand.height(self) -> Int {
 }
 
 pub fn Hand.steer(edit self, step: Step) {
+  // A step that would go past an end stops at that end.
+  claim match old @aim + step.dots {
+    wanted if wanted < 4 => @aim == 4
+    wanted if wanted > 68 => @aim == 68
+    wanted => @aim == wanted
+  }
+
   @aim = (@aim + step.dots).clamp(highest_aim, lowest_aim)
 }
 

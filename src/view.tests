@@ -181,6 +181,35 @@ test "a pause stops the clock and the keys" {
   expect sitting.state.game.gap == before.gap - 1
 }
 
+test "a nudge does nothing at the introduction, in a pause, at the results or out of sight" {
+  var sitting = Sitting.new()
+  (keys, ticks, size) =
+    each(("", 0, (80, 24)), ("\rp", 0, (80, 24)), ("\r", 3000, (80, 24)), ("\r", 0, (79, 24)))
+
+  sitting.press(keys)
+  for _ in 0..ticks { sitting.state.tick() }
+  sitting.resize(size)
+  before = copy sitting.state
+  sitting.press(each("i", "I", "m", "M"))
+  expect sitting.state == before
+}
+
+test "while the thread backs off or waits for a twist, a nudge moves the aim and nothing else" {
+  var sitting = Sitting.playing()
+  sitting.press("j".repeat(11))
+  sitting.wait(105)
+  is_twisted = each(false, true)
+  if is_twisted { sitting.press("t") }
+  before = copy sitting.state
+  expect before.game.is_backing_off and (before.game.twist_ticks_left > 0) == is_twisted
+
+  (key, aim, opposite) = each(("i", 57, "m"), ("m", 59, "i"))
+  sitting.press(key)
+  expect sitting.state.game.hand.aim == aim
+  sitting.press(opposite)
+  expect sitting.state == before
+}
+
 test "a terminal that's too small pauses the game" {
   var sitting = Sitting.playing()
   sitting.session.resize(each((79, 24), (80, 23)))
@@ -212,7 +241,7 @@ test "no thread is snipped in a terminal that's too small" {
 test "whatever is typed while the game can't be seen, it's found as it was left" (
   steps: List<(u8, Bool)>,
 ) {
-  keys = ["\r", "k", "j", " ", "t", "s", "p", "\x1b", "\x1b[A", "\x1b[B"]
+  keys = ["\r", "k", "j", "i", "m", " ", "t", "s", "p", "\x1b", "\x1b[A", "\x1b[B"]
   var sitting = Sitting.new()
 
   // Leave it at the introduction, after a miss, or at the results.
@@ -352,7 +381,7 @@ test "capitals do what small letters do, and Esc pauses" {
 }
 
 test "any keys at any size leave a screen that can be drawn and quit" (steps: [(u8, u8); 40]) {
-  keys = ["\r", "k", "j", " ", "t", "s", "p", "x"]
+  keys = ["\r", "k", "j", "i", "m", " ", "t", "s", "p", "x"]
   var sitting = Sitting.playing()
   for (key, ticks) in steps {
     sitting.press(keys[key % keys.size])

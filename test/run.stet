@@ -28,12 +28,14 @@ fn main() {
   var screen = tui.Pane.new(80, 24, 0)
   wait_for(terminal, edit screen, "Press Enter to begin")
 
-  // Steer into the metal below the first eye, snip off the frayed tip, and then aim properly.
+  // Steer into the metal below the first eye, snip off the frayed tip, and then aim at 39. That
+  // takes a nudge, and at 40 a fiber would hit the rim.
   terminal.add("\r{"j".repeat(11)}".bytes)
   wait_for(terminal, edit screen, "6 fibers hit the rim")
-  terminal.add("s{"k".repeat(16)}".bytes)
+  terminal.add("s{"k".repeat(9)}i".bytes)
   wait_for(terminal, edit screen, "75 cm")
   wait_for(terminal, edit screen, "1/12")
+  wait_for(terminal, edit screen, "6 fibers, 6 wide")
   terminal.add("q".bytes)
 
   // Read to the end, since it can't end while the terminal's buffer is full.
