@@ -126,7 +126,9 @@ pub fn after_step(take state: Game, step: Step) -> Game {
 pub proof fn way_through(state: Game, tremor: Tremor) {
   claim if state.next_eye() is some(eye) and state.tip.width() <= eye.size() {
     any aim: Aim {
-      every fiber in state.tip.fibers { is_inside(fiber, eye, aim + tremor) }
+      every fiber in state.tip.fibers {
+        is_inside(fiber, needles.eyes[state.threaded], aim + tremor)
+      }
     }
   }
 
