@@ -1,9 +1,7 @@
 # Notes
 
 ## Open questions about the spec
-- It says that *every* miss splays the tip, and that *only* fibers that hit the rim get bent. A thread that sailed over the needle's head would break one or the other. So the head is taken to reach beyond the magnified view, and any fiber that isn't inside the eye hits metal.
-- It doesn't say how needles and thread combine in the score. They're added, and one needle is worth more than a whole thread.
-- Should the tip be drawn at the hand's height as soon as it's through an eye? Today it glides there over about a second, in which nothing is judged, and hard steering can put it about 20 dots off. The alternative is a jump, which would draw the fibers across the metal that they've just cleared.
+None.
 
 ## Rules that must always hold
 1. A needle is threaded when every fiber passes inside its eye, and never otherwise.
@@ -12,8 +10,8 @@
 4. A snip gives a fresh tip and takes exactly its length. Nothing else takes thread, and none ever comes back.
 5. The tremor repeats exactly, and holding my breath calms it, but only briefly.
 6. Threading one more needle always scores better than saving thread.
-7. What I see is what counts: the fibers and the eye are drawn where the rules have them.
-8. The guides don't lie: the dotted line is at my aim, the chalk line is one repeat of the tremor before the needle, and the tremor gauge rises when the tip does.
+7. What I see is what counts: at every aim, odd or even, the eye and the fibers that are in view are drawn where the rules have them.
+8. The guides don't lie: the dotted line is at my aim, odd or even, the chalk line is one repeat of the tremor before the needle, and the tremor gauge rises when the tip does.
 9. A game ends only when all twelve are threaded, the shop opens, or the tip can never go through the next eye.
 10. The game doesn't run on while the terminal is too small to show it, or has stopped taking its frames.
 11. What a message says is true for as long as it's shown.
@@ -23,6 +21,11 @@
 - Every game has the same needles and the same tremor. Nothing is saved, so the best score lasts until the program quits.
 - The aim goes from 4 to 68, in dots from the top of the view, and starts at 36. A press that would go past an end stops at that end.
 - A nudge is steering like any other. It costs nothing, and works just when the arrows do, which includes a twist's wait and backing off.
+- The dotted line moves with every nudge, and is in view at both ends of the aim. It only runs from the tip to the needle, and not over metal, so there may be none of it while the tip is within 12 dots of the needle, or as the view begins to pan to the next.
+- Near the ends of the aim, the tremor can swing the tip out of view. What's outside isn't drawn, and never spills onto the lines above or below. It's judged as usual.
+- The thread can't go over a needle's head. Any fiber outside the eye hits metal.
+- The tip glides back to the hand after an eye. That takes about a second, in which nothing is judged.
+- The score is 100 for a needle and 1 for a centimeter.
 - A fresh tip has six fibers. At a miss, outer fibers bend more than inner ones, and the outermost of those that hit splits in two. If several reach as far, the oldest splits.
 - After a miss, the thread backs off and tries the same needle again. That costs about five seconds, and no thread.
 - A twist gathers each bent fiber by two dots, and holds the thread for about a third of a second. The clock and the tremor go on. The waits of several twists add up, and a snip ends them.

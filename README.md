@@ -26,7 +26,9 @@ You score 100 for each needle, and 1 for each centimeter left. The tremor repeat
 - The tremor moves one step around a fixed pattern at each tick of the game's clock. A held breath cuts it to a third or less, always runs down, and can't be stretched by pressing again.
 - The thread advances one dot at each of those ticks, unless a twist or a miss holds it up, and neither holds it for good. Only steering moves your aim, and nothing moves during a pause or as it ends. The game never twists or holds a breath for you.
 - A game ends for three reasons and no other: all twelve are threaded, the time is up, or the tip has more fibers than the next eye is wide and there's no snip left. Such a tip would miss at every height, however it's twisted. The results only come after one of the three, and are given the right one.
-- A tip can fit an eye at some height exactly when it's no wider than the eye. Your aim and the tremor can't always bring it to that height, as NOTES.md explains.
+- A tip can fit an eye at some height exactly when it's no wider than the eye.
+- A tip that's no wider than the next eye has an aim that takes it through, wherever the tremor is, and it needs no breath. Steering can reach every aim from any other. Nothing is claimed about how long the presses take.
+- Steering works throughout a game that isn't paused, whether it's a nudge or not, and changes nothing but the aim. A press that would take the aim past 4 or 68 stops there.
 - More needles always score higher, and with as many needles, more thread does.
 
 Three things are proved of the screen, and each proof stops at the numbers that the drawing code is given:
@@ -35,13 +37,14 @@ Three things are proved of the screen, and each proof stops at the numbers that 
 - A higher tip never gets a lower level on the tremor gauge, and one that's three dots higher always gets a higher level.
 
 ## What's only tested
-- Turning those numbers into characters. The tests read the picture back at each tick of a perfect game and of generated ones, and compare the fibers' ends with the rules. They also check each eye's opening, and that the thread lies inside the last eye that it went through.
-- The dotted line and the chalk line. A test player who goes only by the picture threads all twelve.
+- Turning those numbers into characters. The tests read the picture back at each tick of a perfect game and of generated ones, and at every aim, and compare the fibers' ends with the rules. They also check each eye's opening, and that the thread lies inside the last eye that it went through.
+- That a tip which swings out of view stays off the lines around it.
+- The dotted line, at each of the 65 aims, and the chalk line. A test player who goes only by the picture threads all twelve.
 - The gauges, including the tremor gauge's bars and its mark, the advice and the cards. In generated games, what the screen says about the keys is compared with what they'd do.
 - That the game waits for a slow or frozen terminal, and that keys leave it alone in one that's too small.
-- Which key does what, and the pace of 25 ticks a second.
+- Which key does what, how far each one steers, and the pace of 25 ticks a second.
 - The exact times, lengths, bends and points, what a fresh tip is, the wait for the next breath, and that the game can be won.
 
 Overflow and indexes that the compiler can't show to be safe are checked at run time. Nothing is proved about panics.
 
-test/run.stet misses, snips and threads a needle in the built program. `PROGRAM=tmp/main slow/perfect_game.py` plays a whole game of it.
+test/run.stet misses, snips, nudges and threads a needle in the built program. `PROGRAM=tmp/main slow/perfect_game.py` plays a whole game of it.
