@@ -11,6 +11,7 @@ It needs a terminal of at least 80 by 24, with a font that has braille character
 |-|-|
 | ↑ ↓, or K J | Steers by two dots. The dotted line shows your aim, and the tremor swings the tip around it. |
 | I M | Nudges your aim up or down by one dot, for a tight fit. |
+| →, or L | Hurries the thread at three times its pace, as far as the chalk line. One press is enough, and it can come while the thread backs off. |
 | Space | Holds your breath, which calms the tremor for a second. It takes eight more to recover. |
 | T | Twists bent fibers back in, while the thread stands still. The extra fibers stay. |
 | S | Snips off 15 of your 90 cm, for a fresh tip. |

@@ -6,7 +6,7 @@ import ./tip { Tip }
 const notice_ticks = 2 * game.ticks_per_second
 
 pub type Stage = introduction | playing | paused | results(Outcome)
-pub type Move = steer(Step) | hold_breath | twist | snip
+pub type Move = steer(Step) | hurry | hold_breath | twist | snip
 pub type Action = move(Move) | begin | toggle_pause
 
 // Something that has just happened, or the reason that a key did nothing.
@@ -61,6 +61,7 @@ pub fn App.act(edit self, action: Action) {
   // Each move only changes what it's for.
   claim if action is :move(move) {
     (move is :steer(_) or @game.hand.aim == (old @game).hand.aim)
+      and (move is :hurry or @game.is_hurrying == (old @game).is_hurrying)
       and (move is :hold_breath or @game.hand.breath == (old @game).hand.breath)
       and (move is :twist | :snip or @game.tip.fibers == (old @game).tip.fibers)
       and (move is :twist | :snip or @game.twist_ticks_left == (old @game).twist_ticks_left)
@@ -102,6 +103,7 @@ fn App.make_move(edit self, move: Move) {
   if @game.outcome() is not none { return }
   match move {
     :steer(step) => @game.steer(step)
+    :hurry => @game.hurry()
     :hold_breath => {
       // Space repeats while it's down, which needs no complaint until the breath has run out.
       if not @game.hold_breath() and @game.hand.breath is :recovering(_) {

@@ -21,7 +21,7 @@ test "after the last needle, the thread is pulled through while the clock and th
   won = state.game
   for _ in 0..24 {
     expect state.stage == :playing
-    for move in [Move.steer(:up), :steer(:nudge_up), :hold_breath, :twist, :snip] {
+    for move in [Move.steer(:up), :steer(:nudge_up), :hurry, :hold_breath, :twist, :snip] {
       state.act(:move(move))
     }
 
@@ -30,6 +30,7 @@ test "after the last needle, the thread is pulled through while the clock and th
 
   expect state.stage == :results(:all_threaded) and state.best_score == 1290
   expect state.game.hand == won.hand and state.game.ticks_left == won.ticks_left
+  expect not state.game.is_hurrying
 }
 
 test "a tip that's too frayed for the next eye ends the game as it leaves the one before" {

@@ -46,6 +46,7 @@ fn introduction() -> Card {
       "",
       "↑ ↓    Steer. The tremor repeats, so learn it.",
       "I M    Nudge up or down, for a tight fit.",
+      "→ L    Hurry, as far as the chalk line.",
       "Space  Hold your breath, for one calm second.",
       "T      Twist bent fibers back in. Costs time.",
       "S      Snip for a fresh tip. Costs {game.snip_cm} cm.",

@@ -7,12 +7,18 @@ import ./tip { Tip, is_inside, is_split_off }
 pub const ticks_per_second = 25
 pub const ticks_to_opening = 120 * ticks_per_second
 
-// The thread advances one dot a tick. The spacing isn't a multiple of the tremor's period, so each
-// needle is reached at a different point in it.
+// The thread usually advances one dot a tick. The spacing isn't a multiple of the tremor's period,
+// so each needle is reached at a different point in it.
 pub const needle_spacing = 124
 
 // The first attempt, and each one after a miss, starts this far from the needle.
 pub const run_up = 100
+
+// The chalk line is this far from the needle, so the tip swings there just as it will at the eye.
+pub const chalk_gap = hand.tremor_period
+
+// A hurried thread advances this many dots a tick, as far as the chalk line.
+const hurried_pace = 3
 
 // The thread stands still for this long after each twist, while the clock and the tremor go on.
 pub const twist_ticks = 8
@@ -38,11 +44,14 @@ pub type Game {
   // The height at which the tip went through the last eye.
   pub readonly entry_height: Int = 0,
   pub readonly is_backing_off: Bool = false,
+  pub readonly is_hurrying: Bool = false,
   pub readonly twist_ticks_left: Size = 0,
   pub readonly length_cm: Centimeters = full_length_cm,
   pub readonly ticks_left: Size = ticks_to_opening,
 }
   claim @gap > 0 or @is_backing_off
+  // A hurry never outlasts the chalk line, so none is kept for the next needle.
+  claim if @is_hurrying { @gap > chalk_gap or @is_backing_off }
   // No key threads a needle, or moves the clock, the tremor or the thread's place in the row.
   claim every pub method except [tick] {
     @threaded == old @threaded
@@ -58,6 +67,7 @@ pub type Game {
   claim every method except [tick, twist, snip] { @tip.fibers == (old @tip).fibers }
   claim every method except [tick, hold_breath] { @hand.breath == (old @hand).breath }
   claim every method except [tick, twist, snip] { @twist_ticks_left == old @twist_ticks_left }
+  claim every method except [tick, hurry] { @is_hurrying == old @is_hurrying }
   // Only a snip changes the length of the thread.
   claim every method except [snip] { @length_cm == old @length_cm }
   // Nothing brings an ended game back, so no twist or snip could have saved one that's too frayed.
@@ -152,6 +162,13 @@ pub fn Game.hold_breath(edit self) -> Bool {
   @hand.hold_breath()
 }
 
+// Between the chalk line and the needle this does nothing, unless the thread is backing off.
+pub fn Game.hurry(edit self) {
+  claim identical(self, Game { ..old self, is_hurrying: @gap > chalk_gap or @is_backing_off })
+
+  if @gap > chalk_gap or @is_backing_off { @is_hurrying = true }
+}
+
 // Returns false if there's nothing to gather, and then no time is lost.
 pub fn Game.twist(edit self) -> Bool {
   claim result == (old @tip).has_bent_fibers()
@@ -214,11 +231,15 @@ pub fn Game.tick(edit self) -> Attempt? {
     @entry_height == old @entry_height
   }
 
-  // The thread keeps pace with the tremor, which is what makes the chalk line true. Only a twist or
-  // a miss holds it up.
+  // The thread advances one dot, or three in a hurry. Only a twist or a miss holds it up.
   claim if (old self).is_advancing() and result is none {
-    @gap == old @gap - 1 and @twist_ticks_left == 0 and not @is_backing_off
+    @gap == (if old @is_hurrying { max(old @gap - 3, chalk_gap) } else { old @gap - 1 })
+      and @twist_ticks_left == 0
+      and not @is_backing_off
   }
+
+  // A hurry ends at the chalk line and nowhere else, and time never starts one.
+  claim @is_hurrying == (old @is_hurrying and (@gap > chalk_gap or @is_backing_off))
 
   claim if result is some(:missed(_)) { @gap == 0 and @is_backing_off }
   claim if @is_backing_off { old @is_backing_off or result is some(:missed(_)) }
@@ -286,6 +307,12 @@ pub fn Game.tick(edit self) -> Attempt? {
     // It starts slowly, so that the player can see what went wrong.
     @gap = min(@gap + 1 + @gap / 8, run_up)
     @is_backing_off = @gap < run_up
+    return none
+  }
+
+  if @is_hurrying {
+    @gap = max(@gap - hurried_pace, chalk_gap)
+    @is_hurrying = @gap > chalk_gap
     return none
   }
 

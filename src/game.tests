@@ -278,3 +278,78 @@ test "a tip that's twisted just until the eye turns green has a way through" (
   while splayed.width() > eye.size() { splayed.gather() }
   expect not ways_through(arriving(splayed, threaded, phase)).is_empty()
 }
+
+fn wait(edit state: Game, ticks: Size) {
+  for _ in 0..ticks { _ = state.tick() }
+}
+
+// Returns how many ticks have passed since the morning began.
+fn elapsed(state: Game) -> Int { 3000 - state.ticks_left }
+
+test "a hurry lands exactly on the chalk line, and pressing again adds no speed" {
+  is_pressed_again = each(false, true)
+  var state = Game.new(), gaps = List<Int>()
+  for tick in 1..=65 {
+    if tick == 1 or is_pressed_again { state.hurry() }
+    expect state.tick() is none
+    gaps.push(state.gap)
+  }
+
+  expect gaps == List.filled_by(17, i => 97 - 3 * i) + List.filled_by(48, i => 48 - i)
+  expect ways_through(state) == List.filled_by(23, i => 6 + i)
+  expect state.tick() is not none and elapsed(state) == 66
+}
+
+test "a press only counts short of the chalk line, and isn't kept for the next needle" {
+  (pressed_after, arrival) = each((49, 98), (50, 99), (51, 100), (52, 100), (60, 100), (99, 100))
+  var state = Game.new()
+  state.steer(:up)
+  wait(edit state, pressed_after)
+  state.hurry()
+  expect attempt(edit state, no_steering) == :threaded and elapsed(state) == arrival
+  expect ticks_to_needle(state) == 124
+}
+
+test "a hurry follows backing off, waits for a twist, and outlasts a snip" {
+  var state = Game.new()
+  expect attempt_at(edit state, 22) is some(:missed(_)) and elapsed(state) == 100
+  expect ticks_to_needle(state) == 226 - 100
+
+  state.hurry()
+  while state.is_backing_off { _ = state.tick() }
+  expect elapsed(state) == 126 and ticks_to_needle(state) == 192 - 126
+
+  wait(edit state, 5)
+  var snipped = copy state
+  expect snipped.snip() == :cut and ticks_to_needle(snipped) == 192 - 131
+
+  expect state.twist()
+  for _ in 0..8 { expect state.tick() is none and state.gap == 85 }
+  expect ticks_to_needle(state) == 200 - 139
+}
+
+test "the clock, the tremor and the breath keep their pace in a hurry" {
+  var hurried = Game.new(), usual = Game.new()
+  hurried.hurry()
+  expect hurried.hold_breath() and usual.hold_breath()
+  for _ in 0..30 {
+    wait(edit hurried, 1)
+    wait(edit usual, 1)
+    expect hurried.hand == usual.hand and hurried.ticks_left == usual.ticks_left
+  }
+}
+
+test "whenever it's hurried, the tip swings at the needle as it did at the chalk line" (
+  waits: [u8; 20],
+) {
+  var state = Game.new(), at_chalk: Int? = none
+  for ticks in waits {
+    for _ in 0..ticks {
+      if beginner_steering(state) is some(step) { state.steer(step) }
+      if state.tick() is not none { expect at_chalk.take() == state.hand.tremor() }
+      if state.gap == 48 and not state.is_backing_off { at_chalk = state.hand.tremor() }
+    }
+
+    state.hurry()
+  }
+}

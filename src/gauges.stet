@@ -11,7 +11,7 @@ pub const rows_above = 1
 pub const rows_below = 5
 
 const bar_width = 18
-const hurry_seconds = 15
+const warning_seconds = 15
 const right_column = 39
 
 const tremor_bars = ["▁", "▂", "▃", "▄", "▅", "▆", "▇", "█"]
@@ -19,7 +19,8 @@ const tremor_bars = ["▁", "▂", "▃", "▄", "▅", "▆", "▇", "█"]
 const key_help = [
   ("↑↓", "steer"),
   ("I M", "nudge"),
-  ("Space", "hold breath"),
+  ("→ L", "hurry"),
+  ("Space", "breath"),
   ("T", "twist"),
   ("S", "snip"),
   ("P", "pause"),
@@ -46,7 +47,7 @@ pub fn draw(edit frame: Frame, state: App) {
   frame.put_row(right_column, below + 3, tip_gauge(current))
   frame.put_row(1, below + 4, key_help.flat_map(((key, use)) => [
     strong(key, :usual),
-    label(" {use}   "),
+    label(" {use}  "),
   ]))
 }
 
@@ -67,7 +68,7 @@ fn progress(current: Game) -> List<Run> {
 
 fn clock(current: Game) -> List<Run> {
   seconds = current.ticks_left.ceil_div(game.ticks_per_second)
-  color: Color = if seconds <= hurry_seconds { :red } else { :usual }
+  color: Color = if seconds <= warning_seconds { :red } else { :usual }
   [label("Shop opens in "), strong("{seconds / 60}:{(seconds % 60).zero_pad(2)}", color)]
 }
 

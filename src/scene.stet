@@ -3,8 +3,7 @@
 // Positions along the row are in dots from where the thread begins, which is one spacing before the
 // first needle.
 import extra/tui { Color, Frame }
-import ./game { Game, needle_spacing, run_up }
-import ./hand
+import ./game { Game, chalk_gap, needle_spacing, run_up }
 import ./needles { Eye }
 import ./picture { Picture, dots_across, dots_down }
 import ./tip { Fiber, end_height }
@@ -207,6 +206,6 @@ fn Scene.draw_guides(edit self, state: Game) {
   }
 
   for y in 0..needles.view_height by 2 {
-    @picture.background_dot(needle - hand.tremor_period - @left, y, chalk)
+    @picture.background_dot(needle - chalk_gap - @left, y, chalk)
   }
 }

@@ -1,3 +1,4 @@
+import ./hand
 import ./players
 import ./tip { Side }
 

@@ -18,6 +18,7 @@ table action_for(key: Key) -> Action? {
   :down or :char('j' | 'J')   => :move(:steer(:down))
   :char('i' | 'I')            => :move(:steer(:nudge_up))
   :char('m' | 'M')            => :move(:steer(:nudge_down))
+  :right or :char('l' | 'L')  => :move(:hurry)
   :char(' ')                  => :move(:hold_breath)
   :char('t' | 'T')            => :move(:twist)
   :char('s' | 'S')            => :move(:snip)

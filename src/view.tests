@@ -96,6 +96,18 @@ test "the thread advances 25 dots a second, and Space holds a breath" {
   expect sitting.state.game.gap == 75 and sitting.state.game.hand.breath == :held(25)
 }
 
+test "the right arrow and L hurry the thread, and a pause only holds it" {
+  var sitting = Sitting.playing()
+  sitting.press(each("\x1b[C", "l", "L"))
+  sitting.wait(5)
+  sitting.press("p")
+  sitting.wait(5)
+  expect sitting.state.game.gap == 85
+  sitting.press("p")
+  sitting.wait(1)
+  expect sitting.state.game.gap == 82
+}
+
 test "after a miss, T twists and S snips" {
   var sitting = Sitting.playing()
   sitting.press("j".repeat(11))
@@ -153,13 +165,14 @@ test "the introduction and the foot of the screen give the keys, and fit in 80 b
     "Needles ",
     "THROUGH THE NEEDLE'S EYE",
     "I M    Nudge up or down, for a tight fit.",
+    "→ L    Hurry, as far as the chalk line.",
     "Press Enter to begin",
     "Tremor ",
   ])
 
   if each(false, true) { sitting.press("\r") }
   expect sitting.screen().lines()[23].trim()
-    == "↑↓ steer   I M nudge   Space hold breath   T twist   S snip   P pause   Q quit"
+    == "↑↓ steer  I M nudge  → L hurry  Space breath  T twist  S snip  P pause  Q quit"
 }
 
 test "nothing happens until Enter is pressed" {
@@ -181,7 +194,7 @@ test "a pause stops the clock and the keys" {
   expect sitting.state.game.gap == before.gap - 1
 }
 
-test "a nudge does nothing at the introduction, in a pause, at the results or out of sight" {
+test "a nudge or a hurry does nothing at the introduction, a pause, the results or out of sight" {
   var sitting = Sitting.new()
   (keys, ticks, size) =
     each(("", 0, (80, 24)), ("\rp", 0, (80, 24)), ("\r", 3000, (80, 24)), ("\r", 0, (79, 24)))
@@ -190,7 +203,7 @@ test "a nudge does nothing at the introduction, in a pause, at the results or ou
   for _ in 0..ticks { sitting.state.tick() }
   sitting.resize(size)
   before = copy sitting.state
-  sitting.press(each("i", "I", "m", "M"))
+  sitting.press(each("i", "I", "m", "M", "l", "L", "\x1b[C"))
   expect sitting.state == before
 }
 
@@ -241,7 +254,7 @@ test "no thread is snipped in a terminal that's too small" {
 test "whatever is typed while the game can't be seen, it's found as it was left" (
   steps: List<(u8, Bool)>,
 ) {
-  keys = ["\r", "k", "j", "i", "m", " ", "t", "s", "p", "\x1b", "\x1b[A", "\x1b[B"]
+  keys = ["\r", "k", "j", "i", "m", "l", " ", "t", "s", "p", "\x1b", "\x1b[A", "\x1b[B", "\x1b[C"]
   var sitting = Sitting.new()
 
   // Leave it at the introduction, after a miss, or at the results.
@@ -381,7 +394,7 @@ test "capitals do what small letters do, and Esc pauses" {
 }
 
 test "any keys at any size leave a screen that can be drawn and quit" (steps: [(u8, u8); 40]) {
-  keys = ["\r", "k", "j", "i", "m", " ", "t", "s", "p", "x"]
+  keys = ["\r", "k", "j", "i", "m", "l", " ", "t", "s", "p", "x"]
   var sitting = Sitting.playing()
   for (key, ticks) in steps {
     sitting.press(keys[key % keys.size])
