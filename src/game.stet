@@ -3,9 +3,9 @@
 import ./hand { Aim, Hand, Step, Tremor }
 import ./needles { Eye }
 import ./tip { Tip, is_inside, is_split_off }
+import ./week { Morning }
 
 pub const ticks_per_second = 25
-pub const ticks_to_opening = 120 * ticks_per_second
 
 // The thread usually advances one dot a tick. The spacing isn't a multiple of the tremor's period,
 // so each needle is reached at a different point in it.
@@ -36,6 +36,7 @@ pub type Outcome = all_threaded | shop_opened | too_frayed
 pub type Snip = cut | already_fresh | too_short
 
 pub type Game {
+  pub readonly morning: Morning,
   pub readonly tip: Tip,
   pub readonly hand: Hand,
   pub readonly threaded: Threaded = 0,
@@ -46,10 +47,12 @@ pub type Game {
   pub readonly is_backing_off: Bool = false,
   pub readonly is_hurrying: Bool = false,
   pub readonly twist_ticks_left: Size = 0,
-  pub readonly length_cm: Centimeters = full_length_cm,
-  pub readonly ticks_left: Size = ticks_to_opening,
+  pub readonly length_cm: Centimeters,
+  pub readonly ticks_left: Size,
 }
   claim @gap > 0 or @is_backing_off
+  claim @hand.rhythm == @morning.rhythm
+  claim every method { @morning == old @morning }
   // A hurry never outlasts the chalk line, so none is kept for the next needle.
   claim if @is_hurrying { @gap > chalk_gap or @is_backing_off }
   // No key threads a needle, or moves the clock, the tremor or the thread's place in the row.
@@ -77,15 +80,26 @@ pub type Game {
   // Only time ends a game.
   claim every method except [tick] { @outcome() == (old self).outcome() }
 
-pub fn Game.new() -> Game { Game { tip: Tip.fresh(), hand: Hand.new() } }
+pub fn Game.new() -> Game { Game.starting(:monday, Tip.fresh(), full_length_cm) }
+
+// Returns the start of a morning, with this thread in hand.
+pub fn Game.starting(morning: Morning, take tip: Tip, length_cm: Centimeters) -> Game {
+  Game {
+    morning,
+    tip,
+    hand: Hand.new(morning.rhythm),
+    length_cm,
+    ticks_left: morning.seconds * ticks_per_second,
+  }
+}
 
 // Returns the eye that the thread is heading for, or none when they're all threaded.
-pub fn Game.next_eye(self) -> Eye? { needles.eyes.get(@threaded) }
+pub fn Game.next_eye(self) -> Eye? { @morning.eyes.get(@threaded) }
 
 // Whether the tip has more fibers than the next eye is wide, and the thread is too short to snip.
 spec fn Game.is_stuck(self) -> Bool {
   @threaded < needles.count
-    and @tip.fibers.size > needles.eyes[@threaded].bottom - needles.eyes[@threaded].top
+    and @tip.fibers.size > @morning.eyes[@threaded].bottom - @morning.eyes[@threaded].top
     and @length_cm <= snip_cm
 }
 
@@ -104,7 +118,9 @@ pub fn Game.outcome(self) -> Outcome? {
 // Ending early never costs the player a needle: the tip would miss at every height.
 pub proof fn no_way_through(state: Game, axis: Int) {
   claim if state.outcome() is some(:too_frayed) {
-    any fiber in state.tip.fibers { not is_inside(fiber, needles.eyes[state.threaded], axis) }
+    any fiber in state.tip.fibers {
+      not is_inside(fiber, state.morning.eyes[state.threaded], axis)
+    }
   }
 }
 
@@ -137,7 +153,7 @@ pub proof fn way_through(state: Game, tremor: Tremor) {
   claim if state.next_eye() is some(eye) and state.tip.width() <= eye.size() {
     any aim: Aim {
       every fiber in state.tip.fibers {
-        is_inside(fiber, needles.eyes[state.threaded], aim + tremor)
+        is_inside(fiber, state.morning.eyes[state.threaded], aim + tremor)
       }
     }
   }
@@ -220,7 +236,7 @@ pub fn Game.tick(edit self) -> Attempt? {
   // A needle is threaded exactly when every fiber is inside its eye, at the hand's new height.
   claim if result is some(attempt) {
     (attempt is :threaded) == every fiber in (old @tip).fibers {
-      is_inside(fiber, needles.eyes[old @threaded], @hand.height())
+      is_inside(fiber, @morning.eyes[old @threaded], @hand.height())
     }
   }
 
@@ -265,7 +281,7 @@ pub fn Game.tick(edit self) -> Attempt? {
 
   claim if result is not none {
     every i, fiber in (old @tip).fibers {
-      if is_inside(fiber, needles.eyes[old @threaded], @hand.height()) {
+      if is_inside(fiber, @morning.eyes[old @threaded], @hand.height()) {
         @tip.fibers[i] == fiber
       } else {
         @tip.fibers[i].side == fiber.side and @tip.fibers[i].reach() > fiber.reach()
@@ -277,7 +293,7 @@ pub fn Game.tick(edit self) -> Attempt? {
     is_split_off(
       (old @tip).fibers,
       @tip.fibers[@tip.fibers.size - 1],
-      needles.eyes[old @threaded],
+      @morning.eyes[old @threaded],
       @hand.height(),
     )
   }
@@ -319,7 +335,7 @@ pub fn Game.tick(edit self) -> Attempt? {
   @gap -= 1
   if @gap > 0 { return none }
 
-  fibers_struck = @tip.push_at(needles.eyes[@threaded], @hand.height())
+  fibers_struck = @tip.push_at(@morning.eyes[@threaded], @hand.height())
   if fibers_struck > 0 {
     @is_backing_off = true
     return :missed(fibers_struck)

@@ -106,16 +106,17 @@ test "a tip with as many fibers as the last eye is wide fits if it arrives at th
   expect state.tip.width() == 8 and state.outcome() is none
 
   // Only the height 29 fits, so an even aim takes a moment when the tremor is odd.
-  var placed = Hand.new()
+  var placed = Hand.new(:usual)
   while placed.aim > 20 { placed.steer(:up) }
-  while hand.pattern[placed.phase + 1] != 9 { placed.tick() }
+  while placed.rhythm.at(placed.phase + 1) != 9 { placed.tick() }
   var arriving = Game { ..state, hand: placed, gap: 1, is_backing_off: false, twist_ticks_left: 0 }
   expect arriving.tick() == :threaded and arriving.outcome() == :all_threaded
 }
 
 test "a fresh tip can be steered into every eye, wherever the tremor is" {
-  eye = needles.eyes[each(0..needles.count)]
-  var steered = Hand.new(), probe = Tip.fresh()
+  morning = each(Morning.all)
+  eye = morning.eyes[each(0..needles.count)]
+  var steered = Hand.new(morning.rhythm), probe = Tip.fresh()
   for _ in 0..each(0..hand.tremor_period) { steered.tick() }
   for _ in 0..30 {
     if players.steering_toward(steered.height(), eye.middle()) is some(step) { steered.steer(step) }
@@ -145,7 +146,7 @@ test "care and a held breath go a long way, but the last eye takes a knowledge o
 }
 
 test "the tip swings at the needle as it did at the chalk line, one period earlier" {
-  var state = Game.new(), at_chalk: Int? = none
+  var state = players.fresh(each(Morning.all)), at_chalk: Int? = none
   while state.outcome() is none {
     if expert_steering(state) is some(step) { state.steer(step) }
     if state.tick() is not none { expect at_chalk.take() == state.hand.tremor() }
@@ -222,10 +223,10 @@ test "a fresh tip goes through the first eye at the aims from 23 to 45" {
 }
 
 // Returns a game whose tip reaches this needle at the next tick, with the tremor at this phase.
-fn arriving(splayed: Tip, threaded: Threaded, phase: hand.Phase) -> Game {
-  var trembling = Hand.new()
+fn arriving(morning: Morning, splayed: Tip, threaded: Threaded, phase: hand.Phase) -> Game {
+  var trembling = Hand.new(morning.rhythm)
   while (trembling.phase + 1) % hand.tremor_period != phase { trembling.tick() }
-  Game { tip: splayed, hand: trembling, threaded, gap: 1 }
+  Game { ..players.fresh(morning), tip: splayed, hand: trembling, threaded, gap: 1 }
 }
 
 // Has the outermost fiber on one side hit a rim.
@@ -250,13 +251,15 @@ test "a lopsided tip has a way through when the tremor swings it the wrong way" 
   (side, reach, threaded, tremor, aim) =
     each((tip.Side.upper, 13, 6, -10, 67), (:lower, 25, 0, 10, 5))
 
-  phase = hand.pattern.find_where(swing => swing == tremor) else panic("it swings that far")
-  expect ways_through(arriving(lopsided(side, reach), threaded, phase)) == [aim]
+  swings = List.filled_by(48, phase => hand.Rhythm.usual.at(phase))
+  phase = swings.find(tremor) else panic("it swings that far")
+  expect ways_through(arriving(:monday, lopsided(side, reach), threaded, phase)) == [aim]
 }
 
 test "so has one that's narrower than the eye" {
   // The seventh eye is 16 wide, and the tremor is 10 upward.
-  expect ways_through(arriving(lopsided(:upper, 11), threaded: 6, phase: 6)) == [65, 66, 67]
+  expect ways_through(arriving(:monday, lopsided(:upper, 11), threaded: 6, phase: 6))
+    == [65, 66, 67]
 }
 
 type EyeIndex = Int where 0 <= it < needles.count
@@ -264,11 +267,12 @@ type Graze { rim: tip.Side, is_twisted_after: Bool }
 type Grazes = List<Graze> where it.size <= 8
 
 test "a tip that's twisted just until the eye turns green has a way through" (
+  morning: Morning,
   grazes: Grazes,
   threaded: EyeIndex,
   phase: hand.Phase,
 ) {
-  eye = needles.eyes[threaded]
+  eye = morning.eyes[threaded]
   var splayed = Tip.fresh()
   for Graze { rim, is_twisted_after } in grazes.first_items(eye.size() - 6) {
     graze(edit splayed, rim)
@@ -276,7 +280,7 @@ test "a tip that's twisted just until the eye turns green has a way through" (
   }
 
   while splayed.width() > eye.size() { splayed.gather() }
-  expect not ways_through(arriving(splayed, threaded, phase)).is_empty()
+  expect not ways_through(arriving(morning, splayed, threaded, phase)).is_empty()
 }
 
 fn wait(edit state: Game, ticks: Size) {
@@ -284,7 +288,7 @@ fn wait(edit state: Game, ticks: Size) {
 }
 
 // Returns how many ticks have passed since the morning began.
-fn elapsed(state: Game) -> Int { 3000 - state.ticks_left }
+fn elapsed(state: Game) -> Int { 25 * state.morning.seconds - state.ticks_left }
 
 test "a hurry lands exactly on the chalk line, and pressing again adds no speed" {
   is_pressed_again = each(false, true)
@@ -340,9 +344,10 @@ test "the clock, the tremor and the breath keep their pace in a hurry" {
 }
 
 test "whenever it's hurried, the tip swings at the needle as it did at the chalk line" (
+  morning: Morning,
   waits: [u8; 20],
 ) {
-  var state = Game.new(), at_chalk: Int? = none
+  var state = players.fresh(morning), at_chalk: Int? = none
   for ticks in waits {
     for _ in 0..ticks {
       if beginner_steering(state) is some(step) { state.steer(step) }
@@ -352,4 +357,39 @@ test "whenever it's hurried, the tip swings at the needle as it did at the chalk
 
     state.hurry()
   }
+}
+
+// Returns the tremor at each tick from 0 to 48 of a morning.
+fn tremors_on(morning: Morning) -> List<Int> {
+  var state = players.fresh(morning), seen = List<Int>()
+  for _ in 0..=48 {
+    seen.push(state.hand.tremor())
+    _ = state.tick()
+  }
+
+  seen
+}
+
+test "each morning's tremor is Monday's, turned over or run backward" {
+  monday = tremors_on(:monday)
+  expect tremors_on(:tuesday) == monday.map(tremor => -tremor)
+  expect tremors_on(:wednesday) == monday.reversed()
+  expect tremors_on(:thursday) == tremors_on(:wednesday).map(tremor => -tremor)
+  expect tremors_on(:friday) == monday
+}
+
+test "each morning has its own way through the first eye, and its own time" {
+  (morning, highest, lowest, seconds) = each(
+    (Morning.tuesday, 27, 45, 90),
+    (:wednesday, 15, 29, 75),
+    (:thursday, 47, 57, 65),
+    (:friday, 31, 41, 55),
+  )
+
+  var state = players.fresh(morning)
+  expect ways_through(state) == List.filled_by(lowest - highest + 1, i => highest + i)
+  wait(edit state, 25 * seconds - 1)
+  expect state.outcome() is none
+  wait(edit state, 1)
+  expect state.outcome() == :shop_opened
 }

@@ -141,7 +141,7 @@ pub proof fn gauge_rises_with_the_tip(higher: Tremor, lower: Tremor) {
 fn tremor_trace(trembling: Hand) -> List<Run> {
   var runs: List<Run> = [label("Tremor  ")]
   for phase in 0..hand.tremor_period by 2 {
-    level = tremor_bars[tremor_level(hand.pattern[phase])]
+    level = tremor_bars[tremor_level(trembling.rhythm.at(phase))]
     runs.push(if phase / 2 == trembling.phase / 2 { strong(level, :cyan) } else { label(level) })
   }
 

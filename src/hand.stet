@@ -19,11 +19,24 @@ type HoldLeft = Int where 1 <= it <= hold_ticks
 type RecoveryLeft = Int where 1 <= it <= recovery_ticks
 
 // One big swing up and down, and then a smaller, quicker shiver.
-pub const pattern: [Tremor; tremor_period] = [
+const pattern: [Tremor; tremor_period] = [
   0, -2, -4, -6, -8, -9, -10, -10, -9, -8, -6, -4, -2, 0, 2, 4,
   6, 8, 9, 10, 10, 9, 8, 6, 4, 2, 0, -2, -4, -5, -6, -6,
   -5, -4, -2, 0, 2, 4, 5, 6, 6, 6, 6, 5, 4, 3, 2, 1,
 ]
+
+// Which way round the tremor follows that pattern.
+pub type Rhythm = usual | upside_down | backward | backward_upside_down
+
+pub fn Rhythm.at(self, phase: Phase) -> Tremor {
+  mirrored = (tremor_period - phase) % tremor_period
+  match self {
+    :usual => pattern[phase]
+    :upside_down => -pattern[phase]
+    :backward => pattern[mirrored]
+    :backward_upside_down => -pattern[mirrored]
+  }
+}
 
 // What one press of a steering key does to the aim.
 pub table Step | dots: Int {
@@ -36,23 +49,25 @@ pub table Step | dots: Int {
 pub type Breath = ready | held(HoldLeft) | recovering(RecoveryLeft)
 
 pub type Hand {
+  pub readonly rhythm: Rhythm,
   pub readonly aim: Aim = 36,
   pub readonly phase: Phase = 0,
   pub readonly breath: Breath = :ready,
 }
   // Nothing but time moves the tremor along, so the player can learn its rhythm.
   claim every method except [tick] { @phase == old @phase }
+  claim every method { @rhythm == old @rhythm }
 
-pub fn Hand.new() -> Hand { Hand {} }
+pub fn Hand.new(rhythm: Rhythm) -> Hand { Hand { rhythm } }
 
 pub fn Hand.tremor(self) -> Tremor {
   claim if @breath is :held(_) {
-    result.abs() * 3 <= pattern[@phase].abs()
+    result.abs() * 3 <= @rhythm.at(@phase).abs()
   } else {
-    result == pattern[@phase]
+    result == @rhythm.at(@phase)
   }
 
-  if @breath is :held(_) { pattern[@phase] / 3 } else { pattern[@phase] }
+  if @breath is :held(_) { @rhythm.at(@phase) / 3 } else { @rhythm.at(@phase) }
 }
 
 // Returns the height of the thread's axis.

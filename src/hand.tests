@@ -9,8 +9,8 @@ fn Hand.watch(edit self, ticks: Size) -> List<Int> {
   seen
 }
 
-test "the tremor repeats exactly, however the hand is steered" (moves: List<Step>) {
-  var hand = Hand.new()
+test "the tremor repeats exactly, however the hand is steered" (rhythm: Rhythm, moves: List<Step>) {
+  var hand = Hand.new(rhythm)
   first = hand.watch(tremor_period)
   for step in moves { hand.steer(step) }
   expect hand.watch(tremor_period) == first
@@ -18,19 +18,20 @@ test "the tremor repeats exactly, however the hand is steered" (moves: List<Step
 }
 
 test "the tremor never jumps, even where the pattern starts again" {
-  phase = each(0..tremor_period)
-  expect (pattern[(phase + 1) % tremor_period] - pattern[phase]).abs() <= 2
+  (rhythm, phase) = (each(Rhythm.all), each(0..tremor_period))
+  expect (rhythm.at((phase + 1) % tremor_period) - rhythm.at(phase)).abs() <= 2
 }
 
 test "a held breath calms the tremor for 25 ticks, and leaves its rhythm alone" {
-  var calm = Hand.new(), shaky = Hand.new()
+  rhythm = each(Rhythm.all)
+  var calm = Hand.new(rhythm), shaky = Hand.new(rhythm)
   expect calm.hold_breath()
   expect calm.watch(25) == shaky.watch(25).map(tremor => tremor / 3)
   expect calm.watch(100) == shaky.watch(100)
 }
 
 test "the next breath comes 200 ticks after the last one ended, however often it's asked for" {
-  var hand = Hand.new()
+  var hand = Hand.new(:usual)
   expect hand.hold_breath()
   for _ in 0..25 + 200 {
     expect not hand.hold_breath()
@@ -41,7 +42,7 @@ test "the next breath comes 200 ticks after the last one ended, however often it
 }
 
 test "steering moves two dots, and stops at the edges" {
-  var hand = Hand.new()
+  var hand = Hand.new(:usual)
   hand.steer(:up)
   expect hand.height() == 34
   for _ in 0..50 { hand.steer(:up) }

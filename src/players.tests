@@ -2,7 +2,11 @@
 import ./game { Attempt, Game }
 import ./hand { Step }
 import ./needles
-import ./tip { Side }
+import ./tip { Side, Tip }
+import ./week { Morning }
+
+// Returns the start of a morning, with a fresh tip and the whole spool.
+pub fn fresh(morning: Morning) -> Game { Game.starting(morning, Tip.fresh(), 90) }
 
 // Returns the arrow that moves `aim` toward `target`, or none if it's as near as arrows can get.
 pub fn steering_toward(aim: Int, target: Int) -> Step? {
@@ -22,18 +26,22 @@ pub fn beginner_steering(state: Game) -> Step? {
   steering_toward(state.hand.aim, eye.middle())
 }
 
+// Returns where the tremor will be at the needle, unless there's a twist or a hurry before it.
+fn tremor_at_needle(state: Game) -> Int {
+  state.hand.rhythm.at((state.hand.phase + state.gap) % hand.tremor_period)
+}
+
 // An expert has learned the tremor, and allows for where it will be at the needle.
 pub fn expert_steering(state: Game) -> Step? {
   eye = try state.next_eye()
-  tremor = hand.pattern[(state.hand.phase + state.gap) % hand.tremor_period]
-  steering_toward(state.hand.aim, eye.middle() - tremor)
+  steering_toward(state.hand.aim, eye.middle() - tremor_at_needle(state))
 }
 
 // Aims to pass the top or bottom rim with `room` dots to spare. With less than no room, the tip
 // grazes that rim.
 pub fn steering_by_rim(state: Game, rim: Side, room: Int) -> Step? {
   eye = try state.next_eye()
-  axis = state.hand.aim + hand.pattern[(state.hand.phase + state.gap) % hand.tremor_period]
+  axis = state.hand.aim + tremor_at_needle(state)
   ends = state.tip.fibers.map(fiber => fiber.height(axis))
   spare = if rim is :upper { (try ends.min()) - eye.top } else { eye.bottom - 1 - try ends.max() }
   steering_to(axis, if rim is :upper { axis - (spare - room) } else { axis + (spare - room) })

@@ -35,9 +35,9 @@ pub fn draw(edit frame: Frame, top: Int, state: Game) {
   var scene = Scene { picture: Picture.new(columns, rows, felt), left: camera(state) }
 
   // The thread passes in front of each needle's left side, and behind its right.
-  scene.draw_needles(-needle_radius, 0)
+  scene.draw_needles(state.morning.eyes, -needle_radius, 0)
   scene.draw_thread(state)
-  scene.draw_needles(1, needle_radius)
+  scene.draw_needles(state.morning.eyes, 1, needle_radius)
   if state.outcome() is none { scene.draw_guides(state) }
   scene.picture.put_on(edit frame, top)
 }
@@ -93,8 +93,8 @@ fn is_in_opening(eye: Eye, column: Int, y: Int) -> Bool {
 }
 
 // Draws some columns of every needle. They're counted from the needle's middle.
-fn Scene.draw_needles(edit self, first_column: Int, last_column: Int) {
-  for index, eye in needles.eyes {
+fn Scene.draw_needles(edit self, eyes: [Eye], first_column: Int, last_column: Int) {
+  for index, eye in eyes {
     for y in 0..needles.view_height by 2 {
       radius = half_width(eye, y)
       for column in max(first_column, -radius)..=min(last_column, radius) {
@@ -110,7 +110,7 @@ fn Scene.draw_needles(edit self, first_column: Int, last_column: Int) {
 // it settles from where it went in to the middle of the eye.
 fn resting_height(state: Game, index: Int) -> Int {
   if index < 0 { return needles.view_height / 2 }
-  middle = needles.eyes[index].middle()
+  middle = state.morning.eyes[index].middle()
   if index == state.threaded - 1 {
     while_leaving(state, state.entry_height, middle)
   } else {

@@ -1,6 +1,7 @@
 import ./hand
 import ./players
 import ./tip { Side }
+import ./week { Morning }
 
 // What a player sees, read back from the characters and their colors. Positions are in dots.
 type Sight {
@@ -59,8 +60,9 @@ fn ends_in_view(fibers: [Fiber], axis: Int) -> List<Int> {
 }
 
 test "every eye is drawn with exactly the opening that the rules use" {
-  var state = Game.new()
-  for eye in needles.eyes {
+  // Friday's last needle only comes in time after a hurry.
+  var state = players.fresh(each(Morning.all))
+  for eye in state.morning.eyes {
     while state.gap > run_up { _ = state.tick() }
     sight = Sight.of(state)
     expect sight.needle() == 136
@@ -68,12 +70,16 @@ test "every eye is drawn with exactly the opening that the rules use" {
       expect heights_at(sight.metal, x) == all_heights.filter(y => not eye.admits(y))
     }
 
+    state.hurry()
     expect players.attempt(edit state, players.expert_steering) == :threaded
   }
 }
 
-test "at a miss, each fiber's end is drawn where the rules have it" (aims: [needles.Height; 4]) {
-  var state = Game.new()
+test "at a miss, each fiber's end is drawn where the rules have it" (
+  morning: Morning,
+  aims: [needles.Height; 4],
+) {
+  var state = players.fresh(morning)
   for aim in aims {
     result = players.attempt(edit state, now => players.steering_to(now.hand.aim, aim))
     if result is not some(:missed(_)) { continue }
@@ -96,7 +102,7 @@ fn expect_tip_at(sight: Sight, x: Int, state: Game) {
 
 // The thread goes through the eye that was threaded last, and never across its metal.
 fn expect_thread_in_last_eye(sight: Sight, state: Game) {
-  eye = needles.eyes[state.threaded - 1]
+  eye = state.morning.eyes[state.threaded - 1]
   heights = heights_at(sight.thread, needle_x(state.threaded - 1) - camera(state))
   expect not heights.is_empty() and heights.all(y => eye.top <= y < eye.bottom)
   if state.gap <= run_up {
