@@ -5,7 +5,7 @@ import ./tip { Tip }
 
 const notice_ticks = 2 * game.ticks_per_second
 
-pub type Stage = introduction | playing | paused | results(Outcome)
+pub type Stage = introduction | playing | paused | overnight | results(Outcome)
 pub type Move = steer(Step) | hurry | hold_breath | twist | snip
 pub type Action = move(Move) | begin | toggle_pause
 
@@ -27,9 +27,13 @@ pub type App {
   pub readonly notice: Notice? = none,
   notice_age: Size = 0,
 }
-  // The results only come when the rules have ended the game, and they give its reason.
+  // The results only come when the rules have ended the week, and they give its reason.
   claim if @stage is :results(outcome) {
     @game.outcome() == outcome and @best_score >= @game.score()
+  }
+  claim if @stage is :results(:all_threaded) { @game.morning is :friday }
+  claim if @stage is :overnight {
+    @game.outcome() == :all_threaded and @game.morning is not :friday
   }
   claim every method { @best_score >= old @best_score }
   claim every pub method except [act, tick] { @game == old @game }
@@ -47,11 +51,15 @@ spec fn App.is_cut_by(self, action: Action) -> Bool {
 }
 
 pub fn App.act(edit self, action: Action) {
-  // A game is only replaced after its results, and no key wins back time or threads a needle.
+  // A game is only replaced by the next morning's, or after the results. Otherwise no key wins back
+  // time or threads a needle.
   claim if old @stage is :results(_) and action is :begin {
     @game == Game.new() and @stage is :playing
+  } else if old @stage is :overnight and action is :begin {
+    (old @game).tomorrow() == @game and @stage is :playing
   } else {
-    @game.threaded == (old @game).threaded
+    @game.morning == (old @game).morning
+      and @game.threaded == (old @game).threaded
       and @game.ticks_left == (old @game).ticks_left
       and @game.hand.phase == (old @game).hand.phase
       and @game.length_cm
@@ -76,9 +84,9 @@ pub fn App.act(edit self, action: Action) {
     }
   }
 
-  // Nothing can be done to the thread during a pause, or by starting or ending one.
+  // Nothing can be done to the thread overnight or during a pause, or by starting or ending one.
   claim match (old @stage, action) {
-    (:playing, :move(_)) | (:results(_), :begin) => true
+    (:playing, :move(_)) | (:overnight | :results(_), :begin) => true
     else => @game == old @game
   }
 
@@ -86,6 +94,10 @@ pub fn App.act(edit self, action: Action) {
     (:playing, :move(move)) => @make_move(move)
     (:playing, :toggle_pause) => @pause()
     (:paused, :toggle_pause | :begin) | (:introduction, :begin) => @stage = :playing
+    (:overnight, :begin) => {
+      next = @game.tomorrow() else panic("a night only follows a finished morning before Friday")
+      (@game, @stage) = (next, :playing)
+    }
     (:results(_), :begin) => self = App {
       game: Game.new(),
       stage: :playing,
@@ -132,7 +144,7 @@ pub fn App.tick(edit self) {
   claim if old @stage is :playing { @game == after_tick(old @game) }
   claim @game.length_cm == (old @game).length_cm
 
-  // The clock runs for as long as the game does, and the results follow as soon as it's over.
+  // The clock runs for as long as the game does, and a card follows as soon as it's over.
   claim if old @stage is :playing and (old @game).outcome() is none {
     @game.ticks_left == (old @game).ticks_left - 1
   }
@@ -140,6 +152,8 @@ pub fn App.tick(edit self) {
   claim if old @stage is :playing {
     if @game.outcome() is none or @game.is_pulling_through() {
       @stage is :playing
+    } else if @game.outcome() == :all_threaded and @game.morning is not :friday {
+      @stage is :overnight
     } else {
       @stage is :results(_)
     }
@@ -156,8 +170,12 @@ pub fn App.tick(edit self) {
   if @notice is some(:out_of_breath) and @game.hand.breath is :ready { @notice = none }
 
   if @game.outcome() is some(outcome) and not @game.is_pulling_through() {
-    @stage = :results(outcome)
-    @best_score = max(@best_score, @game.score())
     @notice = none
+    if @game.tomorrow() is not none {
+      @stage = :overnight
+    } else {
+      @stage = :results(outcome)
+      @best_score = max(@best_score, @game.score())
+    }
   }
 }

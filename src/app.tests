@@ -28,7 +28,7 @@ test "after the last needle, the thread is pulled through while the clock and th
     state.tick()
   }
 
-  expect state.stage == :results(:all_threaded) and state.best_score == 1290
+  expect state.stage == :overnight and state.game.score() == 1290
   expect state.game.hand == won.hand and state.game.ticks_left == won.ticks_left
   expect not state.game.is_hurrying
 }
@@ -58,4 +58,33 @@ test "Enter does nothing in the middle of a game" {
   before = copy state
   state.act(:begin)
   expect state == before
+}
+
+test "a morning begins afresh but for the thread, whose bent fibers stay bent" {
+  var state = App.playing()
+  state.attempt(now => players.steering_by_rim(now, :upper, -1))
+  for _ in 0..2 { state.act(:move(:twist)) }
+  while state.game.threaded < 12 {
+    state.attempt(now => players.steering_by_rim(now, :upper, 0))
+  }
+
+  while state.stage is :playing { state.tick() }
+  done = copy state.game
+  expect done.tip.has_bent_fibers() and done.hand.aim != 36 and done.hand.phase != 0
+
+  state.act(:begin)
+  begun = state.game
+  expect begun.tip == done.tip and begun.ticks_left == 90 * 25 and begun.gap == 100
+  expect (begun.hand.aim, begun.hand.phase, begun.hand.breath) == (36, 0, :ready)
+}
+
+test "the best score is a whole week's, even if the score was higher on the way" {
+  var state = App.playing()
+  for _ in 0..12 { state.attempt(players.expert_steering) }
+  while state.stage is :playing { state.tick() }
+  state.act(:begin)
+  state.attempt(players.steering_away)
+  state.act(:move(:snip))
+  while state.stage is :playing { state.attempt(players.steering_away) }
+  expect state.stage == :results(:shop_opened) and state.best_score == 1275
 }

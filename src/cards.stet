@@ -1,8 +1,11 @@
-// The cards that are laid over the scene before a game, during a pause and at the end.
+// The cards that are laid over the scene before a week, during a pause, between mornings and at
+// the end.
 import extra/tui { Frame, Run, Style }
 import ./app { App }
-import ./game { Outcome }
+import ./game { Game, Outcome }
+import ./gauges
 import ./needles
+import ./week { Morning }
 
 const padding = 2
 
@@ -18,6 +21,7 @@ pub fn draw(edit frame: Frame, rows: Int, state: App) {
     :introduction => introduction()
     :playing => return
     :paused => Card { title: "Paused", lines: ["The shop can wait."], prompt: "Press P to go on" }
+    :overnight => overnight(state.game)
     :results(outcome) => results(state, outcome)
   }
 
@@ -55,24 +59,41 @@ fn introduction() -> Card {
   }
 }
 
+fn overnight(done: Game) -> Card {
+  next = done.morning.next() else panic("no night follows Friday")
+  Card {
+    title: "All twelve! {done.morning.title}'s work is done.",
+    lines: [
+      tally("Score so far", done.score()),
+      "{done.length_cm} cm of thread left",
+      "",
+      "On {next.title}, the shop opens in {gauges.clock_time(next.seconds)}.",
+    ],
+    prompt: "Press Enter to begin {next.title}, or Q to quit",
+  }
+}
+
 table verdict(outcome: Outcome) -> Str {
-  :all_threaded => "All twelve! The tailor is delighted."
+  :all_threaded => "All sixty! The tailor is delighted."
   :shop_opened  => "The bell rings, and the shop is open."
   :too_frayed   => "Too frayed to fit, and too short to snip."
 }
 
 fn results(state: App, outcome: Outcome) -> Card {
   ended = state.game
+  (threaded, total) = (ended.threaded_this_week(), Morning.all.size * needles.count)
   Card {
     title: verdict(outcome),
     lines: [
-      tally("{ended.threaded} of {needles.count} needles", ended.threaded * game.points_per_needle),
+      "The week ended on {ended.morning.title}.",
+      "",
+      tally("{threaded} of {total} needles", threaded * game.points_per_needle),
       tally("{ended.length_cm} cm of thread left", ended.length_cm),
       tally("Score", ended.score()),
       "",
       tally("Best this sitting", state.best_score),
     ],
-    prompt: "Press Enter to try again, or Q to quit",
+    prompt: "Press Enter for a new week, or Q to quit",
   }
 }
 

@@ -93,6 +93,13 @@ pub fn Game.starting(morning: Morning, take tip: Tip, length_cm: Centimeters) ->
   }
 }
 
+// Returns the start of the next morning, if this one's needles are all threaded and it isn't
+// Friday.
+pub fn Game.tomorrow(self) -> Game? {
+  if @threaded < needles.count { return none }
+  Game.starting(try @morning.next(), @tip, @length_cm)
+}
+
 // Returns the eye that the thread is heading for, or none when they're all threaded.
 pub fn Game.next_eye(self) -> Eye? { @morning.eyes.get(@threaded) }
 
@@ -130,12 +137,19 @@ pub fn Game.is_pulling_through(self) -> Bool { @next_eye() is none and @gap > ru
 // The last piece can't be cut, since there would be no thread left to hold.
 pub fn Game.snips_left(self) -> Int { (@length_cm - 1) / snip_cm }
 
-pub fn Game.score(self) -> Int { @threaded * points_per_needle + @length_cm }
+// A morning is only reached by threading every needle of those before it.
+pub fn Game.threaded_this_week(self) -> Int { Int(@morning) * needles.count + @threaded }
+
+pub fn Game.score(self) -> Int { @threaded_this_week() * points_per_needle + @length_cm }
 
 // Hoarding thread never beats threading needles, but it does settle a tie.
 pub proof fn needles_count_first(better: Game, worse: Game) {
-  claim if better.threaded > worse.threaded { better.score() > worse.score() }
-  claim if better.threaded == worse.threaded and better.length_cm > worse.length_cm {
+  claim if better.threaded_this_week() > worse.threaded_this_week() {
+    better.score() > worse.score()
+  }
+
+  claim if better.threaded_this_week() == worse.threaded_this_week()
+      and better.length_cm > worse.length_cm {
     better.score() > worse.score()
   }
 }

@@ -59,7 +59,8 @@ fn strong(text: Str, color: Color) -> Run { Run { text, style: Style { color, bo
 
 fn progress(current: Game) -> List<Run> {
   [
-    label("Needles "),
+    strong(current.morning.title, :usual),
+    label("  Needles "),
     strong("ϕ".repeat(current.threaded), :green),
     label("│".repeat(needles.count - current.threaded)),
     strong(" {current.threaded}/{needles.count}", :usual),
@@ -69,8 +70,10 @@ fn progress(current: Game) -> List<Run> {
 fn clock(current: Game) -> List<Run> {
   seconds = current.ticks_left.ceil_div(game.ticks_per_second)
   color: Color = if seconds <= warning_seconds { :red } else { :usual }
-  [label("Shop opens in "), strong("{seconds / 60}:{(seconds % 60).zero_pad(2)}", color)]
+  [label("Shop opens in "), strong(clock_time(seconds), color)]
 }
+
+pub fn clock_time(seconds: Int) -> Text { "{seconds / 60}:{(seconds % 60).zero_pad(2)}" }
 
 fn announcement(notice: Notice, current: Game) -> Run {
   remedy = if current.snips_left() > 0 { "Twist or snip" } else { "Twist" }

@@ -127,7 +127,7 @@ test "the row of needles fills in as they're threaded" {
   var current = Game.new()
   for done in 0..=12 {
     texts = progress(current).map(run => run.text)
-    expect texts.join("") == "Needles {"ϕ".repeat(done)}{"│".repeat(12 - done)} {done}/12"
+    expect texts.join("") == "Monday  Needles {"ϕ".repeat(done)}{"│".repeat(12 - done)} {done}/12"
     _ = players.attempt(edit current, players.expert_steering)
   }
 }

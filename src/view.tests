@@ -276,29 +276,6 @@ test "whatever is typed while the game can't be seen, it's found as it was left"
   expect sitting.session.has_quit()
 }
 
-test "the results add up, and Enter starts afresh but keeps the best score" {
-  var sitting = Sitting.playing()
-  while sitting.state.stage is :playing {
-    if players.expert_steering(sitting.state.game) is some(step) {
-      sitting.press(if step is :up { "k" } else { "j" })
-    }
-
-    sitting.wait(1)
-  }
-
-  expect sitting.shows([
-    "All twelve!",
-    "12 of 12 needles         1200",
-    "Score                    1290",
-  ])
-  sitting.press("\r")
-  expect sitting.state.game == game.Game.new()
-
-  sitting.press("j".repeat(11))
-  for _ in 0..3000 { sitting.state.tick() }
-  expect sitting.shows(["the shop is open", "0:00", "0 of 12", "Best this sitting        1290"])
-}
-
 // Steers with the keys until the tip reaches a needle, without drawing each tick.
 fn Sitting.attempt(edit self, steering: fn(game.Game) -> hand.Step?) {
   before = (@state.game.threaded, @state.game.tip.fibers.size)
@@ -323,7 +300,8 @@ test "the results say when the tip is too frayed, and count the thread that's le
   for _ in 0..3 { sitting.attempt(players.steering_away) }
   expect sitting.shows([
     "Too frayed to fit",
-    "11 of 12 needles         1100",
+    "The week ended on Monday.",
+    "11 of 60 needles         1100",
     "15 cm of thread left       15",
     "Score                    1115",
   ])
@@ -404,4 +382,167 @@ test "any keys at any size leave a screen that can be drawn and quit" (steps: [(
 
   sitting.press("q")
   expect sitting.session.has_quit()
+}
+
+// Aims that thread each morning's needles with a fresh tip. The first Friday runs out of time.
+const monday_aims = [34, 49, 30, 40, 12, 36, 56, 37, 40, 16, 42, 24]
+const tuesday_aims = [36, 17, 44, 34, 62, 36, 16, 29, 56, 36, 50, 28]
+const wednesday_aims = [22, 42, 30, 61, 24, 34, 44, 20, 44, 23, 44, 48]
+const thursday_aims = [52, 30, 46, 9, 46, 30, 64, 28, 36, 11, 40, 36]
+const friday_aims = [36, 55, 20, 36, 12, 54, 38, 27, 42, 18, 52]
+const hurried_friday_aims = [19, 46, 10, 42, 22, 62, 40, 27, 46, 26, 51, 30]
+
+// Returns how many ticks have passed since the morning began.
+fn Sitting.elapsed(self) -> Int { 25 * @state.game.morning.seconds - @state.game.ticks_left }
+
+// Steers to this aim with the keys, and waits until the tip reaches a needle.
+fn Sitting.attempt_at(edit self, aim: Int) {
+  dots = aim - @state.game.hand.aim
+  @press((if dots < 0 { "i" } else { "m" }).repeat(dots.abs()))
+  @attempt(players.no_steering)
+}
+
+fn Sitting.thread(edit self, aims: [Int]) {
+  for aim in aims {
+    before = @state.game.threaded
+    @attempt_at(aim)
+    expect @state.game.threaded == before + 1
+  }
+}
+
+fn Sitting.wait_for_card(edit self) {
+  while @state.stage is :playing { @state.tick() }
+}
+
+fn Sitting.top_line(edit self) -> Text { @screen().lines()[0].words().list().join(" ") }
+
+test "Monday's twelve bring up a card where only Enter and Q work, and Enter begins Tuesday" {
+  var sitting = Sitting.playing()
+  sitting.thread(monday_aims)
+  expect sitting.elapsed() == 1464
+  sitting.wait(24)
+  expect sitting.shows([
+    "Monday's work is done",
+    "Score so far             1290",
+    "90 cm of thread left",
+    "On Tuesday, the shop opens in 1:30.",
+  ])
+
+  (before, card) = (copy sitting.state, sitting.screen())
+  for key in ["\x1b[A", "i", "\x1b[C", " ", "t", "s", "p", "\x1b"] {
+    sitting.press(key)
+    sitting.wait(10)
+    expect sitting.state == before and sitting.screen() == card
+  }
+
+  sitting.press("\r")
+  expect sitting.top_line() == "Tuesday Needles ││││││││││││ 0/12 Shop opens in 1:30 Score 1290"
+  expect sitting.shows(["Eye 24"]) and not sitting.shows(["Through!"])
+  sitting.wait(1)
+  expect sitting.state.game.gap == 99 and sitting.elapsed() == 1
+}
+
+test "Q quits between mornings" {
+  var sitting = Sitting.playing()
+  sitting.thread(monday_aims)
+  sitting.wait_for_card()
+  sitting.press("q")
+  expect sitting.session.has_quit()
+}
+
+fn Sitting.on_friday() -> Sitting {
+  var sitting = Sitting.playing()
+  for (aims, score, next, time) in [
+    (monday_aims, 1290, "Tuesday", "1:30"),
+    (tuesday_aims, 2490, "Wednesday", "1:15"),
+    (wednesday_aims, 3690, "Thursday", "1:05"),
+    (thursday_aims, 4890, "Friday", "0:55"),
+  ] {
+    sitting.thread(aims)
+    sitting.wait_for_card()
+    expect sitting.shows([
+      "Score so far             {score}",
+      "On {next}, the shop opens in {time}",
+    ])
+    sitting.press("\r")
+    expect sitting.top_line()
+      == "{next} Needles ││││││││││││ 0/12 Shop opens in {time} Score {score}"
+  }
+
+  sitting
+}
+
+test "the results add up, and Enter starts a new week but keeps the best score" {
+  var sitting = Sitting.on_friday()
+  sitting.thread(friday_aims)
+  expect sitting.elapsed() == 1340
+  sitting.wait_for_card()
+  expect sitting.elapsed() == 1375 and sitting.shows([
+    "the shop is open",
+    "The week ended on Friday.",
+    "59 of 60 needles         5900",
+    "Score                    5990",
+  ])
+
+  sitting.press("\r")
+  expect sitting.state.game == game.Game.new()
+  expect sitting.top_line() == "Monday Needles ││││││││││││ 0/12 Shop opens in 2:00 Score 90"
+
+  sitting.press("j".repeat(11))
+  for _ in 0..3000 { sitting.state.tick() }
+  expect sitting.shows(["the shop is open", "0:00", " 0 of 60", "Best this sitting        5990"])
+}
+
+test "a hurry before each of Friday's needles wins the week" {
+  var sitting = Sitting.on_friday()
+  for index, aim in hurried_friday_aims {
+    sitting.press("\x1b[C")
+    sitting.thread([aim])
+    expect sitting.elapsed() == 66 + 74 * index
+  }
+
+  sitting.wait(24)
+  expect sitting.elapsed() == 880 and sitting.shows([
+    "All sixty!",
+    "The week ended on Friday.",
+    "60 of 60 needles         6000",
+    "Score                    6090",
+    "Best this sitting        6090",
+  ])
+}
+
+test "the thread's length and its extra fibers carry over to the next morning" {
+  var sitting = Sitting.playing()
+  sitting.attempt_at(4)
+  sitting.press("s")
+  sitting.attempt_at(16)
+  sitting.press("ttt")
+  sitting.thread([20, 34, 28, 50, 31, 34, 46, 24, 38, 30, 51, 30])
+  expect sitting.elapsed() == 1740
+  sitting.wait_for_card()
+  expect sitting.shows(["75 cm of thread left"])
+  sitting.press("\r")
+  expect sitting.shows(["Tuesday  Needles", "75 cm", "7 fibers, 7 wide", "Score 1275"])
+}
+
+test "thread that was snipped on Monday is missed on Tuesday" {
+  var sitting = Sitting.playing()
+  for _ in 0..5 {
+    sitting.attempt_at(4)
+    sitting.press("s")
+  }
+
+  sitting.thread([32, 39, 19, 44, 22, 46, 54, 26, 36, 14, 50, 34])
+  sitting.wait_for_card()
+  sitting.press("\r")
+  expect sitting.shows(["Tuesday  Needles", "15 cm"])
+  sitting.thread(tuesday_aims[..11])
+  for _ in 0..3 { sitting.attempt_at(68) }
+  expect sitting.elapsed() == 1716 and sitting.shows([
+    "Too frayed to fit",
+    "9 fibers",
+    "The week ended on Tuesday.",
+    "23 of 60 needles         2300",
+    "Score                    2315",
+  ])
 }

@@ -10,6 +10,9 @@ pub table Morning | title: Str  | seconds: Size | rhythm: Rhythm        | eyes: 
   friday          | "Friday"    | 55            | :usual                | needles.friday
 }
 
+// Returns none after Friday.
+pub fn Morning.next(self) -> Morning? { Morning.all.get(Int(self) + 1) }
+
 test "no eye is larger than the one before it" {
   (eyes, index) = (each(Morning.all).eyes, each(1..needles.count))
   expect eyes[index].size() <= eyes[index - 1].size()
