@@ -44,13 +44,15 @@ fn introduction() -> Card {
   Card {
     title: "THROUGH THE NEEDLE'S EYE",
     lines: [
-      "Thread a dozen needles before the shop opens.",
-      "Every fiber has to pass inside the eye, and",
-      "any that hit the rim will splay.",
+      "Thread a dozen needles each morning, Monday to Friday, on one spool.",
+      "The shop opens sooner every day, and if you aren't done, the week ends.",
+      "Every fiber has to pass inside the eye. Any that hit the rim will splay.",
+      "The dotted line shows your aim, and a tremor swings the tip around it.",
+      "The upright chalk line is one repeat of that tremor before the needle.",
       "",
       "↑ ↓    Steer. The tremor repeats, so learn it.",
       "I M    Nudge up or down, for a tight fit.",
-      "→ L    Hurry, as far as the chalk line.",
+      "→ L    Hurry to the chalk line. You'll need to on Friday.",
       "Space  Hold your breath, for one calm second.",
       "T      Twist bent fibers back in. Costs time.",
       "S      Snip for a fresh tip. Costs {game.snip_cm} cm.",

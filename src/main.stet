@@ -10,7 +10,7 @@ import ./app { App }
 import ./backlog { Backlog, Pending, WatchedScreen }
 import ./view
 
-// Through the Needle's Eye: guide a trembling thread through a dozen needles.
+// Through the Needle's Eye: guide a trembling thread through a week of needles.
 data Options is cli.Cli {}
 
 // How long the program has to finish after a signal such as SIGTERM.

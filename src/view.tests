@@ -165,7 +165,7 @@ test "the introduction and the foot of the screen give the keys, and fit in 80 b
     "Needles ",
     "THROUGH THE NEEDLE'S EYE",
     "I M    Nudge up or down, for a tight fit.",
-    "→ L    Hurry, as far as the chalk line.",
+    "→ L    Hurry to the chalk line.",
     "Press Enter to begin",
     "Tremor ",
   ])
@@ -173,6 +173,19 @@ test "the introduction and the foot of the screen give the keys, and fit in 80 b
   if each(false, true) { sitting.press("\r") }
   expect sitting.screen().lines()[23].trim()
     == "↑↓ steer  I M nudge  → L hurry  Space breath  T twist  S snip  P pause  Q quit"
+}
+
+test "the introduction explains the week and the two lines, and stays within the view" {
+  var sitting = Sitting.new(), bare = Frame.new((80, 24))
+  expect sitting.shows([
+    "each morning, Monday to Friday, on one spool.",
+    "The dotted line shows your aim, and a tremor swings the tip around it.",
+    "The upright chalk line is one repeat of that tremor before the needle.",
+  ])
+
+  gauges.draw(edit bare, sitting.state)
+  (shown, expected) = (sitting.frame().runs(), bare.runs())
+  expect shown[0] == expected[0] and shown[19..] == expected[19..]
 }
 
 test "nothing happens until Enter is pressed" {
