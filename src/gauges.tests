@@ -1,9 +1,22 @@
 import ./players
 import ./tip { Tip }
+import ./week { Morning }
 
 fn playing() -> App {
   var state = App.new()
   state.act(:begin)
+  state
+}
+
+// Threads every needle before this morning, and begins it.
+fn playing_on(morning: Morning) -> App {
+  var state = playing()
+  while state.game.morning != morning {
+    expect state.stage is :playing | :overnight
+    if players.expert_steering(state.game) is some(step) { state.act(:move(:steer(step))) }
+    if state.stage is :overnight { state.act(:begin) } else { state.tick() }
+  }
+
   state
 }
 
@@ -36,7 +49,7 @@ test "the tremor gauge shows the big swing up and down, and then the shiver" {
 }
 
 test "the mark crosses the tremor gauge once a period, on a bar that's as high as the tip" {
-  var state = playing()
+  var state = playing_on(each(Morning.all))
   for tick in 0..3 * 48 {
     bars = tremor_gauge(state)
     expect bars.size == 24 and bars.count(each_bar => each_bar.is_marked) == 1
@@ -205,11 +218,12 @@ fn tells_the_truth(state: App) -> Bool {
 type Snips = Int where 0 <= it <= 5
 
 test "whatever keys are pressed, what the screen says about them is true" (
+  morning: Morning,
   snips: Snips,
   moves: [app.Move; 12],
 ) {
   set_time_limit(120s)
-  var state = playing()
+  var state = playing_on(morning)
   for _ in 0..snips {
     miss(edit state, players.steering_away)
     state.act(:move(:snip))

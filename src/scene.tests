@@ -123,14 +123,16 @@ fn tick_and_look(edit state: Game) {
   if state.threaded > 0 { expect_thread_in_last_eye(sight, state) }
 }
 
-test "at every tick of a perfect game, the picture agrees with the rules" {
-  var state = Game.new()
+test "at every tick of a perfect morning, hurried or not, the picture agrees with the rules" {
+  (morning, is_hurried) = (each(Morning.all), each(false, true))
+  var state = players.fresh(morning)
   while state.outcome() is none or state.is_pulling_through() {
+    if is_hurried { state.hurry() }
     if players.expert_steering(state) is some(step) { state.steer(step) }
     tick_and_look(edit state)
   }
 
-  expect state.threaded == 12
+  expect state.threaded == if morning is :friday and not is_hurried { 11 } else { 12 }
 }
 
 test "so it does when a lopsided tip scrapes through and is pulled hard the other way" {
@@ -151,16 +153,21 @@ test "so it does when a lopsided tip scrapes through and is pulled hard the othe
   for _ in 0..30 { tick_and_look(edit state) }
 }
 
-type Key = breath | twist | snip
+type Key = hurry | breath | twist | snip
 type Steering = well | lean(hand.Step) | graze(Side) | scrape(Side)
 type Few = Int where 0 <= it <= 11
 
-test "so it does whatever keys are pressed" (needles_done: Few, stretches: [(Key?, Steering); 12]) {
+test "so it does whatever keys are pressed" (
+  morning: Morning,
+  needles_done: Few,
+  stretches: [(Key?, Steering); 12],
+) {
   set_time_limit(120s)
-  var state = Game.new()
+  var state = players.fresh(morning)
   for _ in 0..needles_done { _ = players.attempt(edit state, players.expert_steering) }
   for (key, steering) in stretches {
     match key {
+      some(:hurry) => state.hurry()
       some(:breath) => _ = state.hold_breath()
       some(:twist) => _ = state.twist()
       some(:snip) => _ = state.snip()
@@ -240,8 +247,16 @@ test "at every aim, the fibers in view are where the rules have them, and a nudg
 fn Sight.tip_height(self) -> Int { heights_at(@thread, rightmost(@thread))[3] }
 
 test "a player who goes by the guides and the picture alone threads all twelve" {
-  var state = Game.new()
+  (morning, is_hurried) = each(
+    (Morning.monday, false),
+    (Morning.tuesday, false),
+    (Morning.wednesday, true),
+    (Morning.thursday, false),
+    (Morning.friday, true),
+  )
+  var state = players.fresh(morning)
   for _ in 0..needles.count {
+    if is_hurried { state.hurry() }
     while state.gap > run_up { _ = state.tick() }
     var sight = Sight.of(state)
     (needle, chalk_x) = (sight.needle(), sight.chalk_line())
@@ -250,6 +265,8 @@ test "a player who goes by the guides and the picture alone threads all twelve" 
       expect state.tick() is none
       sight = Sight.of(state)
     }
+
+    expect rightmost(sight.thread) == chalk_x
 
     // See how far the tip is off the dotted line, and aim as far off the eye's middle the other
     // way.
