@@ -36,6 +36,16 @@ pub type App {
     @game.outcome() == :all_threaded and @game.morning is not :friday
   }
   claim every method { @best_score >= old @best_score }
+  // The best score is that of a week that has ended.
+  claim every method {
+    @best_score == old @best_score or (@stage is :results(_) and @best_score == @game.score())
+  }
+  // Short of a new week, a morning is only reached by threading every needle of the one before.
+  claim every method {
+    @game.morning == (old @game).morning
+      or (old @stage is :results(_) and @game.morning is :monday)
+      or ((old @game).threaded == 12 and Int(@game.morning) == Int((old @game).morning) + 1)
+  }
   claim every pub method except [act, tick] { @game == old @game }
 
 pub fn App.new() -> App { App { game: Game.new() } }
@@ -66,6 +76,17 @@ pub fn App.act(edit self, action: Action) {
         == (old @game).length_cm - if (old self).is_cut_by(action) { game.snip_cm } else { 0 }
   }
 
+  // The week has one spool. It's only full again after the results, and only a snip shortens it.
+  claim @game.length_cm
+    == if old @stage is :results(_) and action is :begin {
+      90
+    } else {
+      (old @game).length_cm - if (old self).is_cut_by(action) { 15 } else { 0 }
+    }
+
+  // Overnight, every action but one does nothing at all.
+  claim if old @stage is :overnight and action is not :begin { identical(self, old self) }
+
   // Each move only changes what it's for.
   claim if action is :move(move) {
     (move is :steer(_) or @game.hand.aim == (old @game).hand.aim)
@@ -79,6 +100,17 @@ pub fn App.act(edit self, action: Action) {
   claim if action is :move(:steer(step)) {
     if old @stage is :playing and (old @game).outcome() is none {
       identical(self, App { ..old self, game: game.after_step(old @game, step) })
+    } else {
+      identical(self, old self)
+    }
+  }
+
+  // A hurry counts when steering would, if the tip is short of the chalk line or backing off.
+  claim if action is :move(:hurry) {
+    if old @stage is :playing
+        and (old @game).outcome() is none
+        and ((old @game).gap > game.chalk_gap or (old @game).is_backing_off) {
+      @game.is_hurrying
     } else {
       identical(self, old self)
     }

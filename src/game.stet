@@ -80,7 +80,12 @@ pub type Game {
   // Only time ends a game.
   claim every method except [tick] { @outcome() == (old self).outcome() }
 
-pub fn Game.new() -> Game { Game.starting(:monday, Tip.fresh(), full_length_cm) }
+pub fn Game.new() -> Game {
+  claim result.morning is :monday and result.threaded_this_week() == 0
+  claim result.length_cm == 90 and result.tip == Tip.fresh()
+
+  Game.starting(:monday, Tip.fresh(), full_length_cm)
+}
 
 // Returns the start of a morning, with this thread in hand.
 pub fn Game.starting(morning: Morning, take tip: Tip, length_cm: Centimeters) -> Game {
@@ -96,6 +101,28 @@ pub fn Game.starting(morning: Morning, take tip: Tip, length_cm: Centimeters) ->
 // Returns the start of the next morning, if this one's needles are all threaded and it isn't
 // Friday.
 pub fn Game.tomorrow(self) -> Game? {
+  claim (result is not none) == (@threaded == 12 and @morning is not :friday)
+
+  // No day is skipped, and the night neither gives nor takes a needle or any of the thread.
+  claim if result is some(next) {
+    Int(next.morning) == Int(@morning) + 1
+      and next.threaded_this_week() == @threaded_this_week()
+      and next.length_cm == @length_cm
+      and next.tip == @tip
+  }
+
+  // Nothing else carries over.
+  claim if result is some(next) {
+    next.threaded == 0
+      and next.ticks_left == next.morning.seconds * ticks_per_second
+      and next.hand.aim == 36
+      and next.hand.phase == 0
+      and next.hand.breath is :ready
+      and next.gap == run_up
+      and next.twist_ticks_left == 0
+      and not (next.is_hurrying or next.is_backing_off)
+  }
+
   if @threaded < needles.count { return none }
   Game.starting(try @morning.next(), @tip, @length_cm)
 }
@@ -246,6 +273,7 @@ spec fn Game.is_arriving(self) -> Bool { @is_advancing() and @gap == 1 }
 pub fn Game.tick(edit self) -> Attempt? {
   claim (result is not none) == (old self).is_arriving()
   claim @threaded == old @threaded + if result is some(:threaded) { 1 } else { 0 }
+  claim @threaded_this_week() - (old self).threaded_this_week() == @threaded - old @threaded
 
   // A needle is threaded exactly when every fiber is inside its eye, at the hand's new height.
   claim if result is some(attempt) {
@@ -266,6 +294,14 @@ pub fn Game.tick(edit self) -> Attempt? {
     @gap == (if old @is_hurrying { max(old @gap - 3, chalk_gap) } else { old @gap - 1 })
       and @twist_ticks_left == 0
       and not @is_backing_off
+  }
+
+  // The chalk line never lies. The tip can't jump over it, and from there to the needle it goes no
+  // faster than the tremor, which takes one step a tick.
+  claim if old @gap > hand.tremor_period {
+    @gap >= hand.tremor_period
+  } else {
+    @gap >= old @gap - 1
   }
 
   // A hurry ends at the chalk line and nowhere else, and time never starts one.
