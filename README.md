@@ -31,7 +31,7 @@ All of this holds on every morning.
 - A later morning is only reached by threading all twelve of the one before, and none is skipped. It starts with the same tip, its own full clock, the aim at 36, the breath ready, the tremor at its start and the usual run up. Until you begin it, neither time nor a move changes anything.
 - The tremor moves one step around a fixed pattern at each tick of the morning's clock. A held breath cuts it to a third or less, always runs down, and can't be stretched by pressing again.
 - The thread advances one dot at each of those ticks, or three in a hurry, unless a twist or a miss holds it up, and neither holds it for good. Within a morning only steering moves your aim, and nothing moves during a pause or as it ends. The game never hurries, twists or holds a breath for you.
-- The tip never jumps over the chalk line, and from there to the needle it never advances more than one dot a tick. A hurry ends at that line and nowhere else. A press starts one just when steering works and the tip is short of the line or backing off, and any other changes nothing.
+- No step forward jumps over the chalk line, and from there to the needle the thread never advances more than one dot a tick. A hurry ends at that line and nowhere else. A press starts one just when steering works and the tip is short of the line or backing off, and any other changes nothing.
 - A week ends for three reasons and no other: Friday's twelve are threaded, a morning's time is up, or the tip has more fibers than the next eye is wide and there's no snip left. Such a tip would miss at every height, however it's twisted. The results only come after one of the three, and are given the right one.
 - A tip can fit an eye at some height exactly when it's no wider than the eye.
 - A tip that's no wider than the next eye has an aim that takes it through, wherever the tremor is, and it needs no breath. Steering can reach every aim from any other. Nothing is claimed about how long the presses take.
