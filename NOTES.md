@@ -4,7 +4,7 @@
 None.
 
 ## Rules that must always hold
-These hold on every morning of the week.
+These hold on every morning of the week, and on every try at it.
 
 1. A needle is threaded when every fiber passes inside its eye, and never otherwise.
 2. Only the fibers that hit the rim get bent, and they bend outward. A side of the tip that hit nothing stays as it was.
@@ -19,15 +19,20 @@ These hold on every morning of the week.
 11. What a message says is true for as long as it's shown.
 12. If the tip is no wider than the next eye, then at every moment of the tremor there's an aim that takes it through without a breath, and the keys can reach that aim from any other.
 13. A morning is reached only by threading every needle of the one before.
-14. The week has one spool: its length is always 90 cm, less 15 for each snip since Monday began.
+14. The week has one spool: its length is always 90 cm, less 15 for each snip since the week began, in lost tries too.
 15. Hurrying never makes the chalk line lie: from there to the needle, the thread never advances more than one dot a tick.
+16. No needle counts twice: the week's count is always 12 for each earlier morning, and those threaded in the present try.
+17. Every try at a morning has the same eyes, tremor and time as the first.
+18. The best score never falls.
 
 ## Other rules
 - Every week has the same needles and the same tremors. Each morning has its own twelve eyes, and none is larger than the one before it that morning.
 - Tuesday's tremor is Monday's upside down, Wednesday's is Monday's run backward, Thursday's is Wednesday's upside down, and Friday's is Monday's again.
 - After a morning's twelfth needle, the thread is pulled through for a second, with the clock and the moves off. Then comes the card for the next morning, or Friday's results. On that card nothing moves, and only Enter and Q work.
 - A morning begins with its own full clock, the aim at 36, the breath ready, the tremor at its start and the usual run up. The thread's length and the tip carry over exactly, bent fibers included. Time doesn't.
-- The sitting's best is the score of a week that has ended, and not one from partway through. Nothing is saved, so it lasts until the program quits.
+- R starts a lost morning over, as often as it's lost, and only from the results, which then offer it. The try begins as the morning first did, with the tip that it had then, and with no hurry, twist's wait or message left over.
+- R gives no thread back, because of rules 4 and 14. A snip in a lost try stays spent, though its fresh tip is gone, and that goes for Monday too. Only Enter's new week has a full spool.
+- The sitting's best is the score of a week that has ended, and not one from partway through. A lost try's results count, even if R follows. Nothing is saved, so it lasts until the program quits.
 - A hurried thread advances three dots a tick. Its last step is shortened to land on the chalk line, and the hurry ends there. The clock, the tremor and the breath keep their pace.
 - A press to hurry counts while the tip is short of the chalk line or the thread backs off, and only when the arrows steer. Any other does nothing, and isn't kept. Pressing again adds no speed.
 - Backing off isn't faster for a hurry, which follows it. A twist's wait or a pause holds a hurried thread too, and neither they nor a snip end the hurry.
