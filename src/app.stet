@@ -7,7 +7,7 @@ const notice_ticks = 2 * game.ticks_per_second
 
 pub type Stage = introduction | playing | paused | overnight | results(Outcome)
 pub type Move = steer(Step) | hurry | hold_breath | twist | snip
-pub type Action = move(Move) | begin | toggle_pause
+pub type Action = move(Move) | begin | try_again | toggle_pause
 
 // Something that has just happened, or the reason that a key did nothing.
 pub type Notice =
@@ -52,6 +52,12 @@ pub fn App.new() -> App { App { game: Game.new() } }
 
 fn App.announce(edit self, notice: Notice) { (@notice, @notice_age) = (notice, 0) }
 
+pub fn App.can_try_again(self) -> Bool {
+  claim result == (@stage is :results(_) and @game.threaded_this_week() < 60)
+
+  @stage is :results(:shop_opened | :too_frayed)
+}
+
 spec fn App.is_cut_by(self, action: Action) -> Bool {
   action is :move(:snip)
     and @stage is :playing
@@ -67,6 +73,8 @@ pub fn App.act(edit self, action: Action) {
     @game == Game.new() and @stage is :playing
   } else if old @stage is :overnight and action is :begin {
     (old @game).tomorrow() == @game and @stage is :playing
+  } else if (old self).can_try_again() and action is :try_again {
+    @game == (old @game).another_try() and @stage is :playing and @notice is none
   } else {
     @game.morning == (old @game).morning
       and @game.threaded == (old @game).threaded
@@ -76,7 +84,7 @@ pub fn App.act(edit self, action: Action) {
         == (old @game).length_cm - if (old self).is_cut_by(action) { game.snip_cm } else { 0 }
   }
 
-  // The week has one spool. It's only full again after the results, and only a snip shortens it.
+  // The week has one spool. It's only full again in a new week, and only a snip shortens it.
   claim @game.length_cm
     == if old @stage is :results(_) and action is :begin {
       90
@@ -86,6 +94,9 @@ pub fn App.act(edit self, action: Action) {
 
   // Overnight, every action but one does nothing at all.
   claim if old @stage is :overnight and action is not :begin { identical(self, old self) }
+
+  // Trying again does nothing at all, except at the results of a lost week.
+  claim if action is :try_again and not (old self).can_try_again() { identical(self, old self) }
 
   // Each move only changes what it's for.
   claim if action is :move(move) {
@@ -118,7 +129,7 @@ pub fn App.act(edit self, action: Action) {
 
   // Nothing can be done to the thread overnight or during a pause, or by starting or ending one.
   claim match (old @stage, action) {
-    (:playing, :move(_)) | (:overnight | :results(_), :begin) => true
+    (:playing, :move(_)) | (:overnight | :results(_), :begin) | (:results(_), :try_again) => true
     else => @game == old @game
   }
 
@@ -132,6 +143,11 @@ pub fn App.act(edit self, action: Action) {
     }
     (:results(_), :begin) => self = App {
       game: Game.new(),
+      stage: :playing,
+      best_score: @best_score,
+    }
+    (_, :try_again) if @can_try_again() => self = App {
+      game: @game.another_try(),
       stage: :playing,
       best_score: @best_score,
     }

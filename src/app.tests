@@ -60,7 +60,8 @@ test "Enter does nothing in the middle of a game" {
   expect state == before
 }
 
-test "a morning begins afresh but for the thread, whose bent fibers stay bent" {
+// Threads Monday's needles with a tip that's still bent from grazing the first.
+fn App.overnight_with_a_bent_tip() -> App {
   var state = App.playing()
   state.attempt(now => players.steering_by_rim(now, :upper, -1))
   for _ in 0..2 { state.act(:move(:twist)) }
@@ -69,6 +70,11 @@ test "a morning begins afresh but for the thread, whose bent fibers stay bent" {
   }
 
   while state.stage is :playing { state.tick() }
+  state
+}
+
+test "a morning begins afresh but for the thread, whose bent fibers stay bent" {
+  var state = App.overnight_with_a_bent_tip()
   done = copy state.game
   expect done.tip.has_bent_fibers() and done.hand.aim != 36 and done.hand.phase != 0
 
@@ -76,6 +82,19 @@ test "a morning begins afresh but for the thread, whose bent fibers stay bent" {
   begun = state.game
   expect begun.tip == done.tip and begun.ticks_left == 90 * 25 and begun.gap == 100
   expect (begun.hand.aim, begun.hand.phase, begun.hand.breath) == (36, 0, :ready)
+}
+
+test "fibers that were bent as a morning began are bent again for each try" {
+  var state = App.overnight_with_a_bent_tip()
+  state.act(:begin)
+  first = copy state.game
+  for _ in 0..2 {
+    state.act(:move(:twist))
+    expect first.tip.has_bent_fibers() and not state.game.tip.has_bent_fibers()
+    while state.stage is :playing { state.attempt(players.steering_away) }
+    state.act(:try_again)
+    expect state.game == first
+  }
 }
 
 test "the best score is a whole week's, even if the score was higher on the way" {

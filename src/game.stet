@@ -38,6 +38,8 @@ pub type Snip = cut | already_fresh | too_short
 pub type Game {
   pub readonly morning: Morning,
   pub readonly tip: Tip,
+  // The tip that this morning began with, which is kept for another try.
+  pub readonly first_tip: Tip,
   pub readonly hand: Hand,
   pub readonly threaded: Threaded = 0,
   // How far the tip is from the next needle.
@@ -52,7 +54,7 @@ pub type Game {
 }
   claim @gap > 0 or @is_backing_off
   claim @hand.rhythm == @morning.rhythm
-  claim every method { @morning == old @morning }
+  claim every method { @morning == old @morning and @first_tip == old @first_tip }
   // A hurry never outlasts the chalk line, so none is kept for the next needle.
   claim if @is_hurrying { @gap > chalk_gap or @is_backing_off }
   // No key threads a needle, or moves the clock, the tremor or the thread's place in the row.
@@ -82,7 +84,7 @@ pub type Game {
 
 pub fn Game.new() -> Game {
   claim result.morning is :monday and result.threaded_this_week() == 0
-  claim result.length_cm == 90 and result.tip == Tip.fresh()
+  claim result.length_cm == 90 and result.tip == Tip.fresh() and result.first_tip == result.tip
 
   Game.starting(:monday, Tip.fresh(), full_length_cm)
 }
@@ -92,10 +94,24 @@ pub fn Game.starting(morning: Morning, take tip: Tip, length_cm: Centimeters) ->
   Game {
     morning,
     tip,
+    first_tip: tip,
     hand: Hand.new(morning.rhythm),
     length_cm,
     ticks_left: morning.seconds * ticks_per_second,
   }
+}
+
+// Whether all is as it should be when a morning begins, whatever thread is in hand.
+spec fn Game.is_at_start(self) -> Bool {
+  @threaded == 0
+    and @ticks_left == @morning.seconds * ticks_per_second
+    and @hand.aim == 36
+    and @hand.phase == 0
+    and @hand.breath is :ready
+    and @gap == run_up
+    and @twist_ticks_left == 0
+    and not (@is_hurrying or @is_backing_off)
+    and @first_tip == @tip
 }
 
 // Returns the start of the next morning, if this one's needles are all threaded and it isn't
@@ -112,19 +128,21 @@ pub fn Game.tomorrow(self) -> Game? {
   }
 
   // Nothing else carries over.
-  claim if result is some(next) {
-    next.threaded == 0
-      and next.ticks_left == next.morning.seconds * ticks_per_second
-      and next.hand.aim == 36
-      and next.hand.phase == 0
-      and next.hand.breath is :ready
-      and next.gap == run_up
-      and next.twist_ticks_left == 0
-      and not (next.is_hurrying or next.is_backing_off)
-  }
+  claim if result is some(next) { next.is_at_start() }
 
   if @threaded < needles.count { return none }
   Game.starting(try @morning.next(), @tip, @length_cm)
+}
+
+// Returns the start of this morning once more. Thread that has been snipped off doesn't come back.
+pub fn Game.another_try(self) -> Game {
+  claim result.morning == @morning and result.is_at_start()
+  claim result.tip == @first_tip and result.length_cm == @length_cm
+
+  // This try's needles no longer count, and those of earlier mornings still do.
+  claim result.threaded_this_week() == @threaded_this_week() - @threaded
+
+  Game.starting(@morning, copy @first_tip, @length_cm)
 }
 
 // Returns the eye that the thread is heading for, or none when they're all threaded.

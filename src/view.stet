@@ -24,6 +24,7 @@ table action_for(key: Key) -> Action? {
   :char('s' | 'S')            => :move(:snip)
   :escape or :char('p' | 'P') => :toggle_pause
   :enter                      => :begin
+  :char('r' | 'R')            => :try_again
   else                        => none
 }
 

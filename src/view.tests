@@ -267,7 +267,9 @@ test "no thread is snipped in a terminal that's too small" {
 test "whatever is typed while the game can't be seen, it's found as it was left" (
   steps: List<(u8, Bool)>,
 ) {
-  keys = ["\r", "k", "j", "i", "m", "l", " ", "t", "s", "p", "\x1b", "\x1b[A", "\x1b[B", "\x1b[C"]
+  keys = [
+    "\r", "k", "j", "i", "m", "l", " ", "t", "s", "p", "r", "\x1b", "\x1b[A", "\x1b[B", "\x1b[C",
+  ]
   var sitting = Sitting.new()
 
   // Leave it at the introduction, after a miss, or at the results.
@@ -385,7 +387,7 @@ test "capitals do what small letters do, and Esc pauses" {
 }
 
 test "any keys at any size leave a screen that can be drawn and quit" (steps: [(u8, u8); 40]) {
-  keys = ["\r", "k", "j", "i", "m", "l", " ", "t", "s", "p", "x"]
+  keys = ["\r", "k", "j", "i", "m", "l", " ", "t", "s", "p", "r", "x"]
   var sitting = Sitting.playing()
   for (key, ticks) in steps {
     sitting.press(keys[key % keys.size])
@@ -524,13 +526,19 @@ test "a hurry before each of Friday's needles wins the week" {
   ])
 }
 
-test "the thread's length and its extra fibers carry over to the next morning" {
+// Finishes Monday with 75 cm, and a tip that has one extra fiber.
+fn Sitting.after_a_frayed_monday() -> Sitting {
   var sitting = Sitting.playing()
   sitting.attempt_at(4)
   sitting.press("s")
   sitting.attempt_at(16)
   sitting.press("ttt")
   sitting.thread([20, 34, 28, 50, 31, 34, 46, 24, 38, 30, 51, 30])
+  sitting
+}
+
+test "the thread's length and its extra fibers carry over to the next morning" {
+  var sitting = Sitting.after_a_frayed_monday()
   expect sitting.elapsed() == 1740
   sitting.wait_for_card()
   expect sitting.shows(["75 cm of thread left"])
@@ -538,7 +546,8 @@ test "the thread's length and its extra fibers carry over to the next morning" {
   expect sitting.shows(["Tuesday  Needles", "75 cm", "7 fibers, 7 wide", "Score 1275"])
 }
 
-test "thread that was snipped on Monday is missed on Tuesday" {
+// Finishes Monday with a fresh tip, and no snip left.
+fn Sitting.after_a_wasteful_monday() -> Sitting {
   var sitting = Sitting.playing()
   for _ in 0..5 {
     sitting.attempt_at(4)
@@ -546,6 +555,11 @@ test "thread that was snipped on Monday is missed on Tuesday" {
   }
 
   sitting.thread([32, 39, 19, 44, 22, 46, 54, 26, 36, 14, 50, 34])
+  sitting
+}
+
+test "thread that was snipped on Monday is missed on Tuesday" {
+  var sitting = Sitting.after_a_wasteful_monday()
   sitting.wait_for_card()
   sitting.press("\r")
   expect sitting.shows(["Tuesday  Needles", "15 cm"])
@@ -558,4 +572,172 @@ test "thread that was snipped on Monday is missed on Tuesday" {
     "23 of 60 needles         2300",
     "Score                    2315",
   ])
+}
+
+fn Sitting.begin_next_morning(edit self) {
+  @wait_for_card()
+  expect @state.stage == :overnight
+  @press("\r")
+}
+
+// Aims at 68, where every needle is missed, until the results come.
+fn Sitting.lose(edit self) {
+  @press("j".repeat(32))
+  @wait_for_card()
+}
+
+// Threads Monday and three of Tuesday's needles, and then lets the shop open.
+fn Sitting.lost_on_tuesday() -> Sitting {
+  var sitting = Sitting.playing()
+  sitting.thread(monday_aims)
+  sitting.begin_next_morning()
+  sitting.thread(tuesday_aims[..3])
+  sitting.lose()
+  sitting
+}
+
+test "R starts a lost morning over, and the week goes on from there" {
+  var sitting = Sitting.lost_on_tuesday()
+  expect sitting.shows(["15 of 60 needles", "Score                    1590"])
+
+  sitting.press(each("r", "R"))
+  expect sitting.top_line() == "Tuesday Needles ││││││││││││ 0/12 Shop opens in 1:30 Score 1290"
+  expect sitting.shows(["6 fibers, 6 wide"])
+  sitting.thread(tuesday_aims)
+  expect sitting.elapsed() == 1464
+  sitting.wait_for_card()
+  expect sitting.shows(["Score so far             2490", "Press Enter to begin Wednesday"])
+}
+
+test "a lost try's needles no longer count, but its score is still the best" {
+  var sitting = Sitting.lost_on_tuesday()
+  sitting.press("r")
+  sitting.lose()
+  expect sitting.shows([
+    "12 of 60 needles",
+    "Score                    1290",
+    "Best this sitting        1590",
+  ])
+
+  sitting.press("\r")
+  expect sitting.top_line() == "Monday Needles ││││││││││││ 0/12 Shop opens in 2:00 Score 90"
+}
+
+test "a second try at Friday can win the week, and then R does nothing" {
+  var sitting = Sitting.on_friday()
+  sitting.thread(friday_aims)
+  sitting.wait_for_card()
+  expect sitting.shows(["the shop is open", "Score                    5990"])
+
+  sitting.press("r")
+  expect sitting.top_line() == "Friday Needles ││││││││││││ 0/12 Shop opens in 0:55 Score 4890"
+  for aim in hurried_friday_aims {
+    sitting.press("\x1b[C")
+    sitting.thread([aim])
+  }
+
+  expect sitting.elapsed() == 880
+  sitting.wait_for_card()
+  expect sitting.shows([
+    "60 of 60 needles",
+    "Score                    6090",
+    "Best this sitting        6090",
+  ])
+
+  won = copy sitting.state
+  sitting.press("rR")
+  expect sitting.state == won
+}
+
+test "every try has the tip that the morning first began with" {
+  var sitting = Sitting.after_a_frayed_monday()
+  sitting.begin_next_morning()
+  for _ in 0..2 {
+    sitting.lose()
+    expect sitting.shows(["the shop is open", "25 fibers"])
+    sitting.press("r")
+    expect sitting.shows(["7 fibers, 7 wide", "Score 1275"])
+  }
+}
+
+test "a morning that ended with the tip too frayed can be tried again" {
+  var sitting = Sitting.after_a_wasteful_monday()
+  sitting.begin_next_morning()
+  sitting.thread(tuesday_aims[..11])
+  sitting.lose()
+  expect sitting.elapsed() == 1716
+  expect sitting.shows(["Too frayed to fit", "Score                    2315"])
+
+  sitting.press("r")
+  expect sitting.shows(["6 fibers, 6 wide", "Score 1215"])
+  sitting.thread(tuesday_aims)
+  sitting.wait_for_card()
+  expect sitting.shows(["Score so far             2415"])
+}
+
+test "thread that was snipped in a lost try stays spent, and the fresh tip goes with the try" {
+  var sitting = Sitting.after_a_frayed_monday()
+  sitting.begin_next_morning()
+  sitting.press("s")
+  expect sitting.shows(["6 fibers, 6 wide", "60 cm"])
+  sitting.lose()
+  sitting.press("r")
+  expect sitting.shows(["7 fibers, 7 wide", "60 cm", "Score 1260"])
+}
+
+test "no breath, twist, hurry or message is left from a lost try" {
+  var sitting = Sitting.playing()
+  sitting.press("j".repeat(16))
+  for _ in 0..2999 { sitting.state.tick() }
+  sitting.press(" t\x1b[C")
+  sitting.wait(1)
+  lost = copy sitting.state.game
+  expect sitting.state.stage == :results(:shop_opened)
+  expect lost.hand.breath is :held(_) and lost.twist_ticks_left > 0 and lost.is_hurrying
+
+  sitting.press("r")
+  expect sitting.screen() == Sitting.playing().screen()
+  expect sitting.shows(["Shop opens in 2:00", "ready"]) and sitting.state.game.hand.aim == 36
+  for aim in 4..=68 {
+    var trying = copy sitting.state.game
+    while trying.hand.aim != aim {
+      trying.steer(if aim < trying.hand.aim { :nudge_up } else { :nudge_down })
+    }
+
+    is_threaded = players.attempt(edit trying, players.no_steering) == :threaded
+    expect is_threaded == (23 <= aim <= 45) and trying.ticks_left == 3000 - 100
+  }
+
+  sitting.wait(1)
+  expect sitting.elapsed() == 1 and sitting.state.game.gap == 99
+}
+
+test "R does nothing at the introduction, in play, in a pause or between mornings" {
+  var sitting = Sitting.new()
+  stage = each(app.Stage.introduction, :playing, :paused, :overnight)
+  if stage is not :introduction {
+    sitting.press("\r")
+    sitting.wait(50)
+  }
+
+  if stage is :paused { sitting.press("p") }
+  if stage is :overnight {
+    sitting.thread(monday_aims)
+    sitting.wait_for_card()
+  }
+
+  before = copy sitting.state
+  sitting.press("rR")
+  expect before.stage == stage and sitting.state == before
+}
+
+test "R does nothing while the terminal is too small, and works once it's enlarged" {
+  var sitting = Sitting.lost_on_tuesday()
+  before = copy sitting.state
+  sitting.resize((79, 24))
+  sitting.press("r")
+  sitting.resize((80, 24))
+  expect sitting.state == before
+  sitting.press("r")
+  expect sitting.top_line() == "Tuesday Needles ││││││││││││ 0/12 Shop opens in 1:30 Score 1290"
 }
