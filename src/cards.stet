@@ -12,22 +12,28 @@ const padding = 2
 const plain = Style { color: :numbered(236), background: :numbered(230) }
 const heading = Style { ..plain, color: :numbered(124), bold: true }
 
-// A card's lines are between its title and the prompt for the next key.
-data Card { title: Text, lines: List<Text>, prompt: Text }
+// A card's lines are between its title and the prompts for the next key.
+data Card { title: Text, lines: List<Text>, prompts: List<Text> }
 
 // Draws the card that this stage has, if any, in the middle of the frame's first `rows` rows.
 pub fn draw(edit frame: Frame, rows: Int, state: App) {
   card = match state.stage {
     :introduction => introduction()
     :playing => return
-    :paused => Card { title: "Paused", lines: ["The shop can wait."], prompt: "Press P to go on" }
+    :paused => Card {
+      title: "Paused",
+      lines: ["The shop can wait."],
+      prompts: ["Press P to go on"],
+    }
     :overnight => overnight(state.game)
     :results(outcome) => results(state, outcome)
   }
 
   var runs: List<Run> = [line(""), Run { text: card.title, style: heading }, line("")]
   runs.append(card.lines.map(text => line(text)))
-  runs.extend([line(""), Run { text: card.prompt, style: heading }, line("")])
+  runs.push(line(""))
+  runs.append(card.prompts.map(text => Run { text, style: heading }))
+  runs.push(line(""))
 
   width = runs.map(run => run.text.char_count()).max() else panic("a card has a title")
   left = (frame.columns - width) / 2
@@ -57,7 +63,7 @@ fn introduction() -> Card {
       "T      Twist bent fibers back in. Costs time.",
       "S      Snip for a fresh tip. Costs {game.snip_cm} cm.",
     ],
-    prompt: "Press Enter to begin",
+    prompts: ["Press Enter to begin"],
   }
 }
 
@@ -71,7 +77,7 @@ fn overnight(done: Game) -> Card {
       "",
       "On {next.title}, the shop opens in {gauges.clock_time(next.seconds)}.",
     ],
-    prompt: "Press Enter to begin {next.title}, or Q to quit",
+    prompts: ["Press Enter to begin {next.title}, or Q to quit"],
   }
 }
 
@@ -84,6 +90,10 @@ table verdict(outcome: Outcome) -> Str {
 fn results(state: App, outcome: Outcome) -> Card {
   ended = state.game
   (threaded, total) = (ended.threaded_this_week(), Morning.all.size * needles.count)
+  var prompts: List<Text> = []
+  if state.can_try_again() { prompts.push("Press R to try {ended.morning.title} again") }
+  prompts.push("Press Enter for a new week, or Q to quit")
+
   Card {
     title: verdict(outcome),
     lines: [
@@ -95,7 +105,7 @@ fn results(state: App, outcome: Outcome) -> Card {
       "",
       tally("Best this sitting", state.best_score),
     ],
-    prompt: "Press Enter for a new week, or Q to quit",
+    prompts,
   }
 }
 

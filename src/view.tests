@@ -599,6 +599,7 @@ fn Sitting.lost_on_tuesday() -> Sitting {
 test "R starts a lost morning over, and the week goes on from there" {
   var sitting = Sitting.lost_on_tuesday()
   expect sitting.shows(["15 of 60 needles", "Score                    1590"])
+  expect sitting.shows(["Press R to try Tuesday again"])
 
   sitting.press(each("r", "R"))
   expect sitting.top_line() == "Tuesday Needles ││││││││││││ 0/12 Shop opens in 1:30 Score 1290"
@@ -617,6 +618,7 @@ test "a lost try's needles no longer count, but its score is still the best" {
     "12 of 60 needles",
     "Score                    1290",
     "Best this sitting        1590",
+    "Press R to try Tuesday again",
   ])
 
   sitting.press("\r")
@@ -644,6 +646,7 @@ test "a second try at Friday can win the week, and then R does nothing" {
     "Best this sitting        6090",
   ])
 
+  expect not sitting.shows(["Press R"])
   won = copy sitting.state
   sitting.press("rR")
   expect sitting.state == won
@@ -667,6 +670,7 @@ test "a morning that ended with the tip too frayed can be tried again" {
   sitting.lose()
   expect sitting.elapsed() == 1716
   expect sitting.shows(["Too frayed to fit", "Score                    2315"])
+  expect sitting.shows(["Press R to try Tuesday again"])
 
   sitting.press("r")
   expect sitting.shows(["6 fibers, 6 wide", "Score 1215"])
@@ -728,7 +732,7 @@ test "R does nothing at the introduction, in play, in a pause or between morning
 
   before = copy sitting.state
   sitting.press("rR")
-  expect before.stage == stage and sitting.state == before
+  expect before.stage == stage and sitting.state == before and not sitting.shows(["Press R"])
 }
 
 test "R does nothing while the terminal is too small, and works once it's enlarged" {
@@ -740,4 +744,32 @@ test "R does nothing while the terminal is too small, and works once it's enlarg
   expect sitting.state == before
   sitting.press("r")
   expect sitting.top_line() == "Tuesday Needles ││││││││││││ 0/12 Shop opens in 1:30 Score 1290"
+}
+
+test "each lost morning is offered by name, on a line of its own, and the card stays in the view" {
+  (earlier, name) =
+    each((0, "Monday"), (1, "Tuesday"), (2, "Wednesday"), (3, "Thursday"), (4, "Friday"))
+
+  var sitting = Sitting.playing(), bare = Frame.new((80, 24))
+  for aims in [monday_aims, tuesday_aims, wednesday_aims, thursday_aims][..earlier] {
+    sitting.thread(aims)
+    sitting.begin_next_morning()
+  }
+
+  first = sitting.screen()
+  sitting.lose()
+  gauges.draw(edit bare, sitting.state)
+  (shown, expected) = (sitting.frame().runs(), bare.runs())
+  expect shown[0] == expected[0] and shown[19..] == expected[19..]
+  expect shown[14].any(run => run.text == "Press R to try {name} again")
+  expect shown[15].any(run => run.text == "Press Enter for a new week, or Q to quit")
+
+  sitting.press("r")
+  expect sitting.screen() == first
+}
+
+test "Q quits at the results of a lost week" {
+  var sitting = Sitting.lost_on_tuesday()
+  sitting.press("q")
+  expect sitting.session.has_quit()
 }
