@@ -35,6 +35,8 @@ pub type App {
   claim if @stage is :overnight {
     @game.outcome() == :all_threaded and @game.morning is not :friday
   }
+  // Every morning begins with a tip that fits the smallest eye.
+  claim @game.first_tip.width() <= 8
   claim every method { @best_score >= old @best_score }
   // The best score is that of a week that has ended.
   claim every method {
@@ -77,6 +79,7 @@ pub fn App.act(edit self, action: Action) {
     @game == (old @game).another_try() and @stage is :playing and @notice is none
   } else {
     @game.morning == (old @game).morning
+      and @game.first_tip == (old @game).first_tip
       and @game.threaded == (old @game).threaded
       and @game.ticks_left == (old @game).ticks_left
       and @game.hand.phase == (old @game).hand.phase
@@ -97,6 +100,16 @@ pub fn App.act(edit self, action: Action) {
 
   // Trying again does nothing at all, except at the results of a lost week.
   claim if action is :try_again and not (old self).can_try_again() { identical(self, old self) }
+
+  // Trying again never adds to the score, and never costs the player their best.
+  claim if action is :try_again {
+    @game.score() <= (old @game).score() and @best_score == old @best_score
+  }
+
+  // Another try is never hopeless, even with no snip left: its tip fits all of the morning's eyes.
+  claim if action is :try_again and old @stage is :results(_) and @stage is :playing {
+    @game.outcome() is none and every eye in @game.morning.eyes { @game.tip.width() <= eye.size() }
+  }
 
   // Each move only changes what it's for.
   claim if action is :move(move) {

@@ -55,6 +55,8 @@ pub type Game {
   claim @gap > 0 or @is_backing_off
   claim @hand.rhythm == @morning.rhythm
   claim every method { @morning == old @morning and @first_tip == old @first_tip }
+  // A tip that has finished a morning went through its last eye, and no eye of the week is smaller.
+  claim if @threaded == needles.count { @tip.width() <= 8 }
   // A hurry never outlasts the chalk line, so none is kept for the next needle.
   claim if @is_hurrying { @gap > chalk_gap or @is_backing_off }
   // No key threads a needle, or moves the clock, the tremor or the thread's place in the row.
