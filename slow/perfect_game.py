@@ -1,6 +1,7 @@
 #!/usr/bin/env python3
-"""Plays a whole week of the built program, $PROGRAM, on a pseudo-terminal. It takes five minutes.
+"""Plays a whole week of the built program, $PROGRAM, on a pseudo-terminal. It takes six minutes.
 
+It lets the shop open on Friday, and wins at the second try.
 The aims were learned by heart, so this only wins if the tremor and the needles never change.
 """
 import fcntl
@@ -10,6 +11,7 @@ import select
 import struct
 import subprocess
 import termios
+import time
 
 UP, DOWN, RIGHT = b"\x1b[A", b"\x1b[B", b"\x1b[C"
 START_AIM = 36
@@ -30,7 +32,9 @@ output = b""
 
 def wait_for(text):
     global output
+    deadline = time.monotonic() + 120
     while text.encode() not in output:
+        assert time.monotonic() < deadline, f"it didn't show {text}"
         assert select.select([keyboard], [], [], 10)[0], f"it didn't show {text}"
         output += os.read(keyboard, 65536)
     output = output.partition(text.encode())[2]
@@ -40,6 +44,11 @@ try:
     for morning, aims, score in WEEK:
         wait_for("Press Enter to begin")
         os.write(keyboard, b"\r")
+        if morning == "Friday":
+            os.write(keyboard, DOWN * 16)
+            wait_for("Press R to try Friday again")
+            os.write(keyboard, b"r")
+
         for number, (last, aim) in enumerate(zip([START_AIM] + aims, aims), start=1):
             # Friday's aims hold if each hurry is no more than one tick late.
             hurry = RIGHT if morning == "Friday" else b""

@@ -107,3 +107,49 @@ test "the best score is a whole week's, even if the score was higher on the way"
   while state.stage is :playing { state.attempt(players.steering_away) }
   expect state.stage == :results(:shop_opened) and state.best_score == 1275
 }
+
+// One try at a morning, which threads up to this many needles. Nobody hurries, so Friday is never
+// won.
+data Try { needles: game.Threaded, snips_first: Bool }
+
+test "over any run of tries, each needle and each snip counts once" (tries: [Try; 8]) {
+  var state = App.playing(), mornings_done = 0, length = 90, best = 0
+  var first = copy state.game
+  for plan in tries {
+    if plan.snips_first and length > 15 {
+      state.attempt(players.steering_away)
+      state.act(:move(:snip))
+      length -= 15
+    }
+
+    var threaded = 0
+    while state.stage is :playing {
+      steering = if threaded < plan.needles {
+        players.expert_steering(state.game)
+      } else {
+        players.steering_away(state.game)
+      }
+
+      if steering is some(step) { state.act(:move(:steer(step))) }
+      is_at_needle = state.game.gap == 1 and not state.game.is_backing_off
+      state.tick()
+      if is_at_needle and state.game.gap == 124 { threaded += 1 }
+    }
+
+    score = 100 * (12 * mornings_done + threaded) + length
+    expect state.game.score() == score
+    if threaded == 12 {
+      state.act(:begin)
+      mornings_done += 1
+      first = copy state.game
+    } else {
+      best = max(best, score)
+      state.act(:try_again)
+      expect state.game.hand == first.hand and state.game.ticks_left == first.ticks_left
+      expect state.game.next_eye() == first.next_eye() and state.game.tip == first.tip
+    }
+
+    expect state.stage == :playing and state.best_score == best
+    expect state.game.score() == 1200 * mornings_done + length
+  }
+}
