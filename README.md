@@ -25,31 +25,50 @@ You can try a lost morning again as often as you lose it. It starts with its ful
 You score 100 for each of the week's 60 needles, and 1 for each centimeter left. The tremor repeats about every two seconds, and the chalk line is one repeat before the needle: unless you twist or your breath changes, the tip will be as far off your aim at the eye as it was there.
 
 ## What's proved
-All of this holds on every morning, and on every try at it.
+All of this holds on every morning, and on every try at it. A *tick* is one step of the clock, and a *dot* is one braille dot of the picture. Your aim is counted in dots from the top.
 
+**Needles and the tip**
 - When the tip reaches a needle, it's threaded if every fiber is inside the eye, and not otherwise. No key threads one.
-- Each fiber that hits the rim moves outward, and the others stay as they were. The fiber that a miss adds is on the side of the outermost one that hit, and is bent out past where that one was. So a side that hit nothing doesn't change.
-- A miss leaves the tip wider, with one more fiber. A twist brings every bent fiber inward, and never widens the tip or removes a fiber.
-- A week starts with 90 cm. Every snip takes exactly 15 and gives a fresh tip. It's refused only if the tip is already fresh or it would leave no thread, and then it changes nothing. Nothing else changes the length, not even a night or another try, and a new week only starts from the results.
-- A later morning is only reached by threading all twelve of the one before, and none is skipped. It starts with the same tip, its own full clock, the aim at 36, the breath ready, the tremor at its start and the usual run up. Until you begin it, neither time nor a move changes anything.
-- Trying again works just at the results of a week with fewer than 60 needles, and anywhere else it changes nothing. It starts the same morning, with the same eyes, tremor and time, the tip that it first began with, the aim at 36, the breath ready, the tremor at its start and the usual run up. No hurry, twist's wait or announcement is left over.
-- The lost try's needles then no longer count, and those of earlier mornings still do. Trying again never adds to the score or changes the best, and the tip that it gives you is no wider than any of that morning's eyes.
-- The tremor moves one step around a fixed pattern at each tick of the morning's clock. A held breath cuts it to a third or less, always runs down, and can't be stretched by pressing again.
-- The thread advances one dot at each of those ticks, or three in a hurry, unless a twist or a miss holds it up, and neither holds it for good. Within a try only steering moves your aim, and nothing moves during a pause or as it ends. The game never hurries, twists or holds a breath for you.
-- No step forward jumps over the chalk line, and from there to the needle the thread never advances more than one dot a tick. A hurry ends at that line and nowhere else. A press starts one just when steering works and the tip is short of the line or backing off, and any other changes nothing.
-- A week ends for three reasons and no other: Friday's twelve are threaded, a morning's time is up, or the tip has more fibers than the next eye is wide and there's no snip left. Such a tip would miss at every height, however it's twisted. The results only come after one of the three, and are given the right one.
-- A tip can fit an eye at some height exactly when it's no wider than the eye.
-- A tip that's no wider than the next eye has an aim that takes it through, wherever the tremor is, and it needs no breath. Steering can reach every aim from any other. Nothing is claimed about how long the presses take.
-- Steering works throughout a morning that isn't paused, whether it's a nudge or not, and changes nothing but the aim. A press that would take the aim past 4 or 68 stops there.
-- More needles in the week always score higher, and with as many needles, more thread does. The best score never falls, and only changes to the score of a week that has ended.
+- At a miss, each fiber that hit the rim bends outward, and the others stay as they were.
+- A miss leaves the tip wider, with one more fiber. That splits from the outermost one that hit, and reaches past where that one was. So a side that hit nothing doesn't change.
+- A twist brings every bent fiber inward, and never widens the tip or removes a fiber.
+- A tip that's wider than the next eye can't go through. Any other has an aim that takes it through, wherever the tremor is, without a held breath. Steering can reach every aim, but it isn't proved that you'll have the time.
 
-Three things are proved of the screen, and each proof stops at the numbers that the drawing code is given:
-- For the last 100 dots before a needle, the height worked out for each fiber's end is the one that the rules would judge, tremor included. As the tip goes through an eye, it's the one that they did judge.
-- The opening worked out for a needle's three middle columns is exactly its eye.
-- A higher tip never gets a lower level on the tremor gauge, and one that's three dots higher always gets a higher level.
+**The spool**
+- A week starts with 90 cm, and every snip takes exactly 15 and gives a fresh tip. Nothing else changes the length, not even a night or another try.
+- In play, a snip is refused only if the tip is already fresh or it would leave no thread. Then it costs nothing.
+
+**Steering, breath and pace**
+- Steering and nudging work until the morning is won or lost, except in a pause. They change only your aim, which stops at 4 and 68, and nothing else moves it during a try.
+- The tremor moves one step around a fixed pattern at each tick. A held breath cuts it to a third or less, always runs out, and can't be stretched by pressing again.
+- The thread advances one dot a tick, or three in a hurry. Only a twist or a miss holds it up, and never for good.
+- You can hurry just when you can steer and the tip is short of the chalk line or backing off. Any other press to hurry changes nothing.
+- A hurry ends exactly on the chalk line. From there to the needle, the thread never advances more than one dot a tick.
+- Nothing moves during a pause, or as it ends. The game never hurries, twists or holds a breath for you.
+
+**The week**
+- A later morning is only reached by threading all twelve of the one before. It waits until you begin it.
+- It starts with the tip that you finished with, and all else but the spool is reset: its own full clock, the aim at 36, the breath ready, the tremor at its start and the usual distance to the first needle.
+- The results come for only three reasons, and are given the right one: Friday's twelve are threaded, a morning's time is up, or the tip is too frayed. A new week only starts from the results.
+- Too frayed means that there's no snip left, and the tip has more fibers than the next eye is wide. It would miss at every height, however it's twisted.
+
+**Trying again, and the score**
+- You can try again at the results of a week with fewer than 60 needles. Anywhere else, asking changes nothing.
+- The same morning starts over, reset as above, with the same eyes, tremor and time. No hurry, twist's wait or message is left from the lost try.
+- You get the tip that the morning first began with, which is no wider than any of its eyes.
+- The lost try's needles no longer count, and those of earlier mornings still do. Trying again never adds to the score or changes the best.
+- More needles in the week always score higher, and with as many needles, more thread does.
+- The best score never falls, and only changes to the score of a week that has ended.
+
+**The screen.** These proofs stop at the numbers that the drawing code is given.
+- For the last 100 dots before a needle, each fiber's end is at the height that the rules would judge, tremor included. At the moment it goes through an eye, it's at the height that they did judge.
+- The opening in a needle's three middle columns is exactly its eye.
+- On the tremor gauge, a higher swing never gets a lower bar, and one that's three dots higher always gets a higher bar. The gauge shows the full tremor and not the tip's height, so steering and a held breath don't change it.
 
 ## What's only tested
-- Turning those numbers into characters. The tests read the picture back at each tick of every morning, with and without hurrying, in generated games and at every aim, and compare the fibers' ends with the rules. They also check each eye's opening, and that the thread lies inside the last eye that it went through.
+- That you get a twist, a breath or a pause when you ask for one, and that your breath comes back. The proofs say what each does once you have it.
+- That the thread is pulled clear of a morning's twelfth needle, which brings up the next card or the results.
+- Turning the screen's numbers into characters. The tests read the picture back at each tick of every morning, with and without hurrying, in generated games and at every aim, and compare the fibers' ends with the rules. They also check each eye's opening, and that the thread lies inside the last eye that it went through.
 - That a tip which swings out of view stays off the lines around it.
 - The dotted line, at each of the 65 aims, and the chalk line. A test player who goes only by the picture threads all twelve on each morning.
 - The top line and the gauges, including the tremor gauge's bars and its mark, the advice and the cards, and which of them offer R. In generated games, what the screen says about the keys is compared with what they'd do.
