@@ -24,6 +24,7 @@ These hold on every morning of the week, and on every try at it.
 16. No needle counts twice: the week's count is always 12 for each earlier morning, and those threaded in the present try.
 17. Every try at a morning has the same eyes, tremor and time as the first.
 18. The best score never falls.
+19. Short of quitting, it takes two different keys to throw away the finished mornings of a week that I can still win.
 
 ## Other rules
 - Every week has the same needles and the same tremors. Each morning has its own twelve eyes, and none is larger than the one before it that morning.
@@ -31,7 +32,8 @@ These hold on every morning of the week, and on every try at it.
 - After a morning's twelfth needle, the thread is pulled through for a second, with the clock and the moves off. Then comes the card for the next morning, or Friday's results. On that card nothing moves, and only Enter and Q work.
 - A morning begins with its own full clock, the aim at 36, the breath ready, the tremor at its start and the usual run up. The thread's length and the tip carry over exactly, bent fibers included. Time doesn't.
 - R starts a lost morning over, as often as it's lost, and only from the results, which then offer it. The try begins as the morning first did, with the tip that it had then, and with no hurry, twist's wait or message left over.
-- R gives no thread back, because of rules 4 and 14. A snip in a lost try stays spent, though its fresh tip is gone, and that goes for Monday too. Only Enter's new week has a full spool.
+- R gives no thread back, because of rules 4 and 14. A snip in a lost try stays spent, though its fresh tip is gone, and that goes for Monday too. Only a new week has a full spool, so the offer of R always gives the length that's left.
+- At the results of a week lost on Tuesday or later, Enter only asks, and Y then begins the new week. The question stays until Y, R or Q, and later results come without it. Y does nothing anywhere else. After a lost Monday or a won week, Enter begins at once. Q never asks.
 - The sitting's best is the score of a week that has ended, and not one from partway through. A lost try's results count, even if R follows. Nothing is saved, so it lasts until the program quits.
 - A hurried thread advances three dots a tick. Its last step is shortened to land on the chalk line, and the hurry ends there. The clock, the tremor and the breath keep their pace.
 - A press to hurry counts while the tip is short of the chalk line or the thread backs off, and only when the arrows steer. Any other does nothing, and isn't kept. Pressing again adds no speed.
@@ -43,7 +45,7 @@ These hold on every morning of the week, and on every try at it.
 - The thread can't go over a needle's head. Any fiber outside the eye hits metal.
 - The tip glides back to the hand after an eye. That takes about a second, or a third of that in a hurry, and nothing is judged meanwhile.
 - The score is 100 for each needle of the week and 1 for each centimeter left.
-- A fresh tip has six fibers. At a miss, outer fibers bend more than inner ones, and the outermost of those that hit splits in two. If several reach as far, the oldest splits.
+- A fresh tip has six fibers. At a miss, outer fibers bend more than inner ones, going by their order when straight. Of those that hit, the one whose end reaches farthest splits in two. If several reach as far, the oldest splits.
 - After a miss, the thread backs off and tries the same needle again. That costs about five seconds without a hurry, and no thread.
 - A twist gathers each bent fiber by two dots, and holds the thread for about a third of a second. The clock and the tremor go on. The waits of several twists add up, and a snip ends them.
 - A twist with nothing bent, or a snip of a fresh tip, is refused and costs nothing. The last 15 cm can't be snipped.
@@ -54,4 +56,4 @@ These hold on every morning of the week, and on every try at it.
 - A terminal doesn't report a key's release, so one press of Space holds a whole breath.
 - Esc pauses too, and so does making the terminal smaller than 80 by 24. Until it's enlarged, no key of the game's works but Q. In a larger one, the game is centered.
 - The clock counts ticks, 25 a second, so a terminal that can't keep up slows the whole game and doesn't skip any of it. Full speed takes about 110 KB a second. A frame counts as shown once it's been taken, so the game can't tell if something on the way, such as ssh, is still holding it.
-- The clock stops while the program is suspended, and goes on as soon as it's resumed.
+- The clock stops while the program is suspended. After Ctrl-Z, a game that was in play comes back paused, and a pause or any other card comes back as it was. If it's stopped in any other way, it goes on as soon as it's resumed.
