@@ -20,7 +20,7 @@ It needs a terminal of at least 80 by 24, with a font that has braille character
 
 Monday gives you 2:00, Tuesday 1:30, Wednesday 1:15, Thursday 1:05 and Friday 0:55, which is only enough if you hurry. Each morning has its own eyes, and the tremor changes overnight. One spool has to last the week, and the tip carries over too. The week ends early if the shop opens before all twelve are threaded, or the tip is too frayed to go on.
 
-You can try a lost morning again as often as you lose it. It starts with its full clock and the tip that it first began with, and only the needles of earlier mornings still count. Thread that you snipped in the lost try doesn't come back.
+You can try a lost morning again as often as you lose it. It starts with its full clock and the tip that it first began with, and only the needles of earlier mornings still count. Thread that you snipped in the lost try doesn't come back, and the results say how much you'd start with.
 
 You score 100 for each of the week's 60 needles, and 1 for each centimeter left. The tremor repeats about every two seconds, and the chalk line is one repeat before the needle: unless you twist or your breath changes, the tip will be as far off your aim at the eye as it was there.
 

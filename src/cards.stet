@@ -91,7 +91,10 @@ fn results(state: App, outcome: Outcome) -> Card {
   ended = state.game
   (threaded, total) = (ended.threaded_this_week(), Morning.all.size * needles.count)
   var prompts: List<Text> = []
-  if state.can_try_again() { prompts.push("Press R to try {ended.morning.title} again") }
+  if state.can_try_again() {
+    prompts.push("Press R to try {ended.morning.title} again, with {ended.length_cm} cm of thread")
+  }
+
   prompts.push("Press Enter for a new week, or Q to quit")
 
   Card {

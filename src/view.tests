@@ -761,7 +761,7 @@ test "each lost morning is offered by name, on a line of its own, and the card s
   gauges.draw(edit bare, sitting.state)
   (shown, expected) = (sitting.frame().runs(), bare.runs())
   expect shown[0] == expected[0] and shown[19..] == expected[19..]
-  expect shown[14].any(run => run.text == "Press R to try {name} again")
+  expect shown[14].any(run => run.text == "Press R to try {name} again, with 90 cm of thread")
   expect shown[15].any(run => run.text == "Press Enter for a new week, or Q to quit")
 
   sitting.press("r")
@@ -772,4 +772,19 @@ test "Q quits at the results of a lost week" {
   var sitting = Sitting.lost_on_tuesday()
   sitting.press("q")
   expect sitting.session.has_quit()
+}
+
+test "the offer of a lost Monday gives the length that R keeps, and one Enter gives a full spool" {
+  (snips, length) = each((1, 75), (5, 15))
+  var sitting = Sitting.playing()
+  for _ in 0..snips {
+    sitting.attempt_at(68)
+    sitting.press("s")
+  }
+
+  sitting.lose()
+  expect sitting.shows(["Press R to try Monday again, with {length} cm of thread"])
+  (key, spool) = each(("r", length), ("\r", 90))
+  sitting.press(key)
+  expect sitting.state.stage == :playing and sitting.state.game.length_cm == spool
 }
