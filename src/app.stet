@@ -7,7 +7,7 @@ const notice_ticks = 2 * game.ticks_per_second
 
 pub type Stage = introduction | playing | paused | overnight | results(Outcome)
 pub type Move = steer(Step) | hurry | hold_breath | twist | snip
-pub type Action = move(Move) | begin | try_again | toggle_pause
+pub type Action = move(Move) | begin | try_again | give_up | toggle_pause
 
 // Something that has just happened, or the reason that a key did nothing.
 pub type Notice =
@@ -23,6 +23,8 @@ pub type Notice =
 pub type App {
   pub readonly game: Game,
   pub readonly stage: Stage = :introduction,
+  // Whether the results are asking the player to confirm that the week is given up.
+  pub readonly is_asking: Bool = false,
   pub readonly best_score: Int = 0,
   pub readonly notice: Notice? = none,
   notice_age: Size = 0,
@@ -34,6 +36,9 @@ pub type App {
   claim if @stage is :results(:all_threaded) { @game.morning is :friday }
   claim if @stage is :overnight {
     @game.outcome() == :all_threaded and @game.morning is not :friday
+  }
+  claim if @is_asking {
+    @stage is :results(:shop_opened | :too_frayed) and @game.morning is not :monday
   }
   // Every morning begins with a tip that fits the smallest eye.
   claim @game.first_tip.width() <= 8
@@ -49,6 +54,7 @@ pub type App {
       or ((old @game).threaded == 12 and Int(@game.morning) == Int((old @game).morning) + 1)
   }
   claim every pub method except [act, tick] { @game == old @game }
+  claim every method except [act] { @is_asking == old @is_asking }
 
 pub fn App.new() -> App { App { game: Game.new() } }
 
@@ -58,6 +64,22 @@ pub fn App.can_try_again(self) -> Bool {
   claim result == (@stage is :results(_) and @game.threaded_this_week() < 60)
 
   @stage is :results(:shop_opened | :too_frayed)
+}
+
+// Whether a new week would throw away finished mornings that another try would keep.
+fn App.has_mornings_to_lose(self) -> Bool {
+  claim result
+    == (@stage is :results(_) and Int(@game.morning) > 0 and @game.threaded_this_week() < 60)
+
+  @can_try_again() and @game.morning is not :monday
+}
+
+spec fn App.is_restarted_by(self, action: Action) -> Bool {
+  if @has_mornings_to_lose() {
+    @is_asking and action is :give_up
+  } else {
+    @stage is :results(_) and action is :begin
+  }
 }
 
 spec fn App.is_cut_by(self, action: Action) -> Bool {
@@ -71,7 +93,7 @@ spec fn App.is_cut_by(self, action: Action) -> Bool {
 pub fn App.act(edit self, action: Action) {
   // A game is only replaced by the next morning's, or after the results. Otherwise no key wins back
   // time or threads a needle.
-  claim if old @stage is :results(_) and action is :begin {
+  claim if (old self).is_restarted_by(action) {
     @game == Game.new() and @stage is :playing
   } else if old @stage is :overnight and action is :begin {
     (old @game).tomorrow() == @game and @stage is :playing
@@ -89,11 +111,27 @@ pub fn App.act(edit self, action: Action) {
 
   // The week has one spool. It's only full again in a new week, and only a snip shortens it.
   claim @game.length_cm
-    == if old @stage is :results(_) and action is :begin {
+    == if (old self).is_restarted_by(action) {
       90
     } else {
       (old @game).length_cm - if (old self).is_cut_by(action) { 15 } else { 0 }
     }
+
+  // Finished mornings of a week that isn't yet won are only lost by an answer to the question, and
+  // it takes a different action to raise that.
+  claim if Int(@game.morning) < Int((old @game).morning) and (old @game).threaded_this_week() < 60 {
+    old @is_asking and action is :give_up
+  }
+
+  claim @is_asking
+    == if old @is_asking {
+      action is not :give_up | :try_again
+    } else {
+      action is :begin and (old self).has_mornings_to_lose()
+    }
+
+  // An answer does nothing at all, unless there's a question.
+  claim if action is :give_up and not old @is_asking { identical(self, old self) }
 
   // Overnight, every action but one does nothing at all.
   claim if old @stage is :overnight and action is not :begin { identical(self, old self) }
@@ -142,8 +180,8 @@ pub fn App.act(edit self, action: Action) {
 
   // Nothing can be done to the thread overnight or during a pause, or by starting or ending one.
   claim match (old @stage, action) {
-    (:playing, :move(_)) | (:overnight | :results(_), :begin) | (:results(_), :try_again) => true
-    else => @game == old @game
+    (:playing, :move(_)) | (:overnight, :begin) | (:results(_), :try_again) => true
+    else => @game == old @game or (old self).is_restarted_by(action)
   }
 
   match (@stage, action) {
@@ -154,11 +192,9 @@ pub fn App.act(edit self, action: Action) {
       next = @game.tomorrow() else panic("a night only follows a finished morning before Friday")
       (@game, @stage) = (next, :playing)
     }
-    (:results(_), :begin) => self = App {
-      game: Game.new(),
-      stage: :playing,
-      best_score: @best_score,
-    }
+    (_, :begin) if @has_mornings_to_lose() => @is_asking = true
+    (:results(_), :begin) => self = @new_week()
+    (_, :give_up) if @is_asking => self = @new_week()
     (_, :try_again) if @can_try_again() => self = App {
       game: @game.another_try(),
       stage: :playing,
@@ -166,6 +202,10 @@ pub fn App.act(edit self, action: Action) {
     }
     else => {}
   }
+}
+
+fn App.new_week(self) -> App {
+  App { game: Game.new(), stage: :playing, best_score: @best_score }
 }
 
 pub fn App.pause(edit self) {

@@ -95,7 +95,13 @@ fn results(state: App, outcome: Outcome) -> Card {
     prompts.push("Press R to try {ended.morning.title} again, with {ended.length_cm} cm of thread")
   }
 
-  prompts.push("Press Enter for a new week, or Q to quit")
+  prompts.push(
+    if state.is_asking {
+      "Press Y to give up this week, or Q to quit"
+    } else {
+      "Press Enter for a new week, or Q to quit"
+    }
+  )
 
   Card {
     title: verdict(outcome),

@@ -25,6 +25,7 @@ table action_for(key: Key) -> Action? {
   :escape or :char('p' | 'P') => :toggle_pause
   :enter                      => :begin
   :char('r' | 'R')            => :try_again
+  :char('y' | 'Y')            => :give_up
   else                        => none
 }
 

@@ -268,7 +268,8 @@ test "whatever is typed while the game can't be seen, it's found as it was left"
   steps: List<(u8, Bool)>,
 ) {
   keys = [
-    "\r", "k", "j", "i", "m", "l", " ", "t", "s", "p", "r", "\x1b", "\x1b[A", "\x1b[B", "\x1b[C",
+    "\r", "k", "j", "i", "m", "l", " ", "t", "s", "p", "r", "y", "\x1b", "\x1b[A", "\x1b[B",
+    "\x1b[C",
   ]
   var sitting = Sitting.new()
 
@@ -387,7 +388,7 @@ test "capitals do what small letters do, and Esc pauses" {
 }
 
 test "any keys at any size leave a screen that can be drawn and quit" (steps: [(u8, u8); 40]) {
-  keys = ["\r", "k", "j", "i", "m", "l", " ", "t", "s", "p", "r", "x"]
+  keys = ["\r", "k", "j", "i", "m", "l", " ", "t", "s", "p", "r", "y", "x"]
   var sitting = Sitting.playing()
   for (key, ticks) in steps {
     sitting.press(keys[key % keys.size])
@@ -487,7 +488,7 @@ fn Sitting.on_friday() -> Sitting {
   sitting
 }
 
-test "the results add up, and Enter starts a new week but keeps the best score" {
+test "the results add up, and Enter and Y start a new week but keep the best score" {
   var sitting = Sitting.on_friday()
   sitting.thread(friday_aims)
   expect sitting.elapsed() == 1340
@@ -499,7 +500,7 @@ test "the results add up, and Enter starts a new week but keeps the best score" 
     "Score                    5990",
   ])
 
-  sitting.press("\r")
+  sitting.press("\ry")
   expect sitting.state.game == game.Game.new()
   expect sitting.top_line() == "Monday Needles ││││││││││││ 0/12 Shop opens in 2:00 Score 90"
 
@@ -524,6 +525,12 @@ test "a hurry before each of Friday's needles wins the week" {
     "Score                    6090",
     "Best this sitting        6090",
   ])
+
+  // There's nothing left to win, so one Enter is enough.
+  sitting.press("y")
+  expect sitting.shows(["All sixty!", "Press Enter for a new week, or Q to quit"])
+  sitting.press("\r")
+  expect sitting.screen() == Sitting.playing().screen()
 }
 
 // Finishes Monday with 75 cm, and a tip that has one extra fiber.
@@ -621,7 +628,7 @@ test "a lost try's needles no longer count, but its score is still the best" {
     "Press R to try Tuesday again",
   ])
 
-  sitting.press("\r")
+  sitting.press("\ry")
   expect sitting.top_line() == "Monday Needles ││││││││││││ 0/12 Shop opens in 2:00 Score 90"
 }
 
@@ -716,7 +723,7 @@ test "no breath, twist, hurry or message is left from a lost try" {
   expect sitting.elapsed() == 1 and sitting.state.game.gap == 99
 }
 
-test "R does nothing at the introduction, in play, in a pause or between mornings" {
+test "R and Y do nothing at the introduction, in play, in a pause or between mornings" {
   var sitting = Sitting.new()
   stage = each(app.Stage.introduction, :playing, :paused, :overnight)
   if stage is not :introduction {
@@ -731,7 +738,7 @@ test "R does nothing at the introduction, in play, in a pause or between morning
   }
 
   before = copy sitting.state
-  sitting.press("rR")
+  sitting.press("rRyY")
   expect before.stage == stage and sitting.state == before and not sitting.shows(["Press R"])
 }
 
@@ -768,9 +775,9 @@ test "each lost morning is offered by name, on a line of its own, and the card s
   expect sitting.screen() == first
 }
 
-test "Q quits at the results of a lost week" {
+test "Q quits at the results of a lost week, with or without the question" {
   var sitting = Sitting.lost_on_tuesday()
-  sitting.press("q")
+  sitting.press(each("q", "\rq"))
   expect sitting.session.has_quit()
 }
 
@@ -787,4 +794,70 @@ test "the offer of a lost Monday gives the length that R keeps, and one Enter gi
   (key, spool) = each(("r", length), ("\r", 90))
   sitting.press(key)
   expect sitting.state.stage == :playing and sitting.state.game.length_cm == spool
+}
+
+const usual_prompt = "Press Enter for a new week, or Q to quit"
+const question = "Press Y to give up this week, or Q to quit"
+
+// Threads Monday, and none of Tuesday's needles.
+fn Sitting.after_a_wasted_tuesday() -> Sitting {
+  var sitting = Sitting.playing()
+  sitting.thread(monday_aims)
+  sitting.begin_next_morning()
+  sitting.lose()
+  sitting
+}
+
+test "after a lost Tuesday, Enter only asks, and Y begins the new week" {
+  var sitting = Sitting.after_a_wasted_tuesday()
+  expect sitting.shows([
+    "Score                    1290",
+    "Press R to try Tuesday again, with 90 cm of thread",
+    usual_prompt,
+  ])
+
+  results = sitting.screen()
+  sitting.press("yY")
+  expect sitting.screen() == results
+  for _ in 0..10 {
+    sitting.press("\r")
+    expect sitting.screen() == results.replace("{usual_prompt}  ", question)
+  }
+
+  sitting.press(each("y", "Y"))
+  expect sitting.top_line() == "Monday Needles ││││││││││││ 0/12 Shop opens in 2:00 Score 90"
+  sitting.lose()
+  expect sitting.shows(["Best this sitting        1290", usual_prompt])
+}
+
+test "the question outlasts other keys, time and a small terminal, but not another try" {
+  var sitting = Sitting.after_a_wasted_tuesday()
+  sitting.press("\rkjiml tspn\x1b")
+  sitting.wait(60)
+  sitting.resize((79, 24))
+  sitting.press("y")
+  sitting.resize((80, 24))
+  expect sitting.shows([question])
+
+  sitting.press("r")
+  expect sitting.top_line() == "Tuesday Needles ││││││││││││ 0/12 Shop opens in 1:30 Score 1290"
+  sitting.attempt_at(68)
+  sitting.press("s")
+  sitting.lose()
+  results = sitting.screen()
+  sitting.press("y")
+  expect sitting.screen() == results and sitting.shows([
+    "Score                    1275",
+    "Press R to try Tuesday again, with 75 cm of thread",
+    usual_prompt,
+  ])
+}
+
+test "no one key throws away a finished morning, however often it's pressed" {
+  lost = Sitting.after_a_wasted_tuesday().state
+  for byte in 0..128 {
+    var sitting = Sitting { state: lost, session: ui.Session.new((80, 24)) }
+    for _ in 0..3 { sitting.press("{Char(u8(byte))}") }
+    expect sitting.state.game.morning == :tuesday
+  }
 }
