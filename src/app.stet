@@ -40,6 +40,10 @@ pub type App {
   claim if @is_asking {
     @stage is :results(:shop_opened | :too_frayed) and @game.morning is not :monday
   }
+  // Good news never covers the warning that the tip won't fit.
+  claim if @notice is some(:threaded) and @game.next_eye() is some(eye) {
+    @game.tip.width() <= eye.size()
+  }
   // Every morning begins with a tip that fits the smallest eye.
   claim @game.first_tip.width() <= 8
   claim every method { @best_score >= old @best_score }
@@ -257,6 +261,15 @@ pub fn App.tick(edit self) {
       @stage is :overnight
     } else {
       @stage is :results(_)
+    }
+  }
+
+  // A needle that's threaded ends any older notice, and is announced unless the tip won't fit next.
+  claim if @game.threaded > (old @game).threaded and @stage is :playing {
+    if @game.next_eye() is some(eye) and @game.tip.width() > eye.size() {
+      @notice is none
+    } else {
+      @notice is some(:threaded)
     }
   }
 

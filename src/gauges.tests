@@ -237,3 +237,25 @@ test "whatever keys are pressed, what the screen says about them is true" (
     }
   }
 }
+
+test "on every morning, a splayed tip is cheered until it won't fit, and then warned" {
+  var state = playing_on(each(Morning.all))
+  miss(edit state, now => players.steering_by_rim(now, :upper, -1))
+  for eye in copy state.game.morning.eyes[1..] {
+    before = state.game.threaded
+    while state.game.threaded == before {
+      expect state.stage == :playing
+      if players.steering_by_rim(state.game, :upper, 0) is some(step) {
+        state.act(:move(:steer(step)))
+      }
+
+      state.tick()
+    }
+
+    fits = state.game.tip.width() <= eye.size()
+    expect shows(state, "Through!") == fits and shows(state, "Twist it!") != fits
+    if not fits { return }
+  }
+
+  panic("the tip fit every eye")
+}
