@@ -25,6 +25,7 @@ These hold on every morning of the week, and on every try at it.
 17. Every try at a morning has the same eyes, tremor and time as the first.
 18. The best score never falls.
 19. Short of quitting, it takes two different keys to throw away the finished mornings of a week that I can still win.
+20. "Through!" never shows while the tip is wider than the morning's next eye.
 
 ## Other rules
 - Every week has the same needles and the same tremors. Each morning has its own twelve eyes, and none is larger than the one before it that morning.
@@ -52,6 +53,7 @@ These hold on every morning of the week, and on every try at it.
 - A week ends early if the tip has more fibers than the next eye can hold and there's no snip left.
 - Bent fibers are yellow. A character has only one color, so a straight fiber that shares one with them looks yellow too.
 - The tremor gauge shows the morning's full tremor, even while a breath is held.
+- Threading a needle ends any older message. If the tip is wider than the morning's next eye, the warning to twist or snip comes on that tick, and otherwise "Through!" does, after the twelfth too.
 - A needle that's threaded on the clock's last tick counts.
 - A terminal doesn't report a key's release, so one press of Space holds a whole breath.
 - Esc pauses too, and so does making the terminal smaller than 80 by 24. Until it's enlarged, no key of the game's works but Q. In a larger one, the game is centered.

@@ -62,7 +62,11 @@ pub type App {
 
 pub fn App.new() -> App { App { game: Game.new() } }
 
-fn App.announce(edit self, notice: Notice) { (@notice, @notice_age) = (notice, 0) }
+fn App.announce(edit self, notice: Notice) {
+  proved require not (notice is :threaded and @game.is_tip_too_wide())
+
+  (@notice, @notice_age) = (notice, 0)
+}
 
 pub fn App.can_try_again(self) -> Bool {
   claim result == (@stage is :results(_) and @game.threaded_this_week() < 60)
@@ -275,10 +279,13 @@ pub fn App.tick(edit self) {
 
   if @stage is not :playing { return }
   if @notice_age < notice_ticks { @notice_age += 1 } else { @notice = none }
-  match @game.tick() {
-    some(:threaded) => @announce(:threaded)
-    some(:missed(fibers_struck)) => @announce(:missed(fibers_struck))
-    none => {}
+  if @game.tick() is some(attempt) {
+    // With no notice, the screen gives its advice, which warns of a tip that's too wide.
+    @notice = none
+    match attempt {
+      :threaded => if not @game.is_tip_too_wide() { @announce(:threaded) }
+      :missed(fibers_struck) => @announce(:missed(fibers_struck))
+    }
   }
 
   if @notice is some(:out_of_breath) and @game.hand.breath is :ready { @notice = none }

@@ -150,6 +150,8 @@ pub fn Game.another_try(self) -> Game {
 // Returns the eye that the thread is heading for, or none when they're all threaded.
 pub fn Game.next_eye(self) -> Eye? { @morning.eyes.get(@threaded) }
 
+pub fn Game.is_tip_too_wide(self) -> Bool { @next_eye() is some(eye) and @tip.width() > eye.size() }
+
 // Whether the tip has more fibers than the next eye is wide, and the thread is too short to snip.
 spec fn Game.is_stuck(self) -> Bool {
   @threaded < needles.count

@@ -96,7 +96,7 @@ fn advice(current: Game) -> Run {
   eye = current.next_eye() else return label("")
   if current.tip.fibers.size > eye.size() {
     strong("There are too many fibers for this eye. Only a snip will do.", :red)
-  } else if current.tip.width() > eye.size() {
+  } else if current.is_tip_too_wide() {
     strong("The tip is wider than this eye. Twist it!", :yellow)
   } else if current.threaded % 2 == 0 {
     label("The tip will swing at the eye as at the chalk line, barring a twist or breath.")
@@ -159,7 +159,7 @@ fn tip_gauge(current: Game) -> List<Run> {
   ]
   if current.next_eye() is some(eye) {
     runs.push(label("   Eye "))
-    runs.push(strong("{eye.size()}", if width > eye.size() { :red } else { :green }))
+    runs.push(strong("{eye.size()}", if current.is_tip_too_wide() { :red } else { :green }))
   }
 
   runs
