@@ -97,3 +97,44 @@ test "however slow a terminal is, it shows the frames that a fast one does" (lag
   sim.set_max_delay(0ms)
   expect first_frames(lags) == first_frames([0; 5])
 }
+
+fn resize_after(time: Duration, columns: Int, rows: Int) {
+  Terminal.after(time, columns, rows)
+  Signals.after(time, :winch)
+}
+
+fn after_a_miss() -> App {
+  var state = App.new()
+  state.act(:begin)
+  for _ in 0..16 { state.act(:move(:steer(:down))) }
+  for _ in 0..100 { state.tick() }
+  state
+}
+
+// The terminal freezes after a miss. It has this size from the third second to the fifth, and the
+// keys are pressed at the fourth. Returns the state at the sixth.
+fn after_resizing_a_frozen_terminal(columns: Int, rows: Int, keys: Str, thaw: Duration) -> App {
+  run_as_written()
+  var state = after_a_miss()
+  start = Clock.monotonic()
+  resize_after(3s, columns, rows)
+  if not keys.is_empty() { Stdin.after(4s, keys) }
+  resize_after(5s, 80, 24)
+  Stdin.after(6s, "q")
+  with Stdout = FrozenTerminal { from: start + 100ms, until: start + thaw } {
+    expect run_on_screen(edit state) == :quit
+  }
+
+  state
+}
+
+test "a frozen terminal that's made too small pauses the game, and keys do nothing in it" {
+  state = after_resizing_a_frozen_terminal(79, 24, each("s", "t", "\x1b", ""), each(5s, 4500ms))
+  expect state.game.length_cm == 90 and state.stage == :paused
+  expect state.game.tip.fibers.size == 7 and state.game.tip.width() == 16
+}
+
+test "keys work in a frozen terminal that's made larger" {
+  state = after_resizing_a_frozen_terminal(100, 30, "s", thaw: each(5s, 4500ms))
+  expect state.game.length_cm == 75 and state.stage == :playing
+}
