@@ -4,6 +4,7 @@ import sockets { FakeSignals }
 import system { FakeEnv, FakeLog, FakeStdin, FakeStdout }
 import tasks
 import unix { FakeTerminal }
+import ./players
 
 with Env = FakeEnv.new(),
   Log = FakeLog.new(),
@@ -67,8 +68,8 @@ test "the game waits for a terminal that freezes for twenty seconds" {
 type Lag = Int where 0 <= it <= 3000
 
 // A terminal that takes each of these times in turn, in milliseconds, over what it's sent. Its
-// player quits once the test has had `frames_wanted` frames.
-type SlowTerminal { lags: [Lag; 5], frames_wanted: Int }
+// player quits once the test has had `frames_wanted` frames, if that's given.
+type SlowTerminal { lags: [Lag; 5], frames_wanted: Int? = none }
 
 SlowTerminal is Stdout {
   forward write, flush
@@ -137,4 +138,83 @@ test "a frozen terminal that's made too small pauses the game, and keys do nothi
 test "keys work in a frozen terminal that's made larger" {
   state = after_resizing_a_frozen_terminal(100, 30, "s", thaw: each(5s, 4500ms))
   expect state.game.length_cm == 75 and state.stage == :playing
+}
+
+fn after_losing_tuesday() -> App {
+  var state = App.new()
+  while not state.can_try_again() {
+    state.act(:begin)
+    if state.game.morning is :monday and players.expert_steering(state.game) is some(step) {
+      state.act(:move(:steer(step)))
+    }
+
+    state.tick()
+  }
+
+  state
+}
+
+table Press | keys: Str | action: app.Action {
+  arrow     | "\x1b[A"  | :move(:steer(:up))
+  nudge     | "m"       | :move(:steer(:nudge_down))
+  space     | " "       | :move(:hold_breath)
+  twist     | "t"       | :move(:twist)
+  snip      | "s"       | :move(:snip)
+  pause     | "p"       | :toggle_pause
+  escape    | "\x1b"    | :toggle_pause
+  enter     | "\r"      | :begin
+  retry     | "r"       | :try_again
+  yes       | "y"       | :give_up
+}
+
+table Window | columns: Int | rows: Int | is_too_small: Bool {
+  usual      | 80           | 24        | false
+  large      | 100          | 30        | false
+  narrow     | 79           | 24        | true
+  short      | 80           | 23        | true
+}
+
+type Input = press(Press) | resize(Window)
+type Start = introduction | miss | lost_tuesday
+
+// What keys can change, and a second or two of play can't.
+fn effects_of_keys(state: App) -> Text {
+  now = state.game
+  is_rested = now.hand.breath is :ready
+  "{state.stage} {state.is_asking} {now.morning} {now.hand.aim} {is_rested} {now.tip.width()} {now.length_cm}"
+}
+
+test "however far behind a terminal is, a key works just if it was pressed at a large enough size" (
+  start: Start,
+  lags: [Lag; 5],
+  inputs: [Input; 20],
+) {
+  run_as_written()
+  sim.set_max_delay(0ms)  // Each input has to come at its own time, for the order to be known.
+  var state = match start {
+    :introduction => App.new()
+    :miss => after_a_miss()
+    :lost_tuesday => after_losing_tuesday()
+  }
+
+  var expected = copy state, is_too_small = false, time = 50ms
+  for input in inputs {
+    match input {
+      :press(press) => {
+        Stdin.after(time, press.keys)
+        if not is_too_small { expected.act(press.action) }
+      }
+      :resize(window) => {
+        resize_after(time, window.columns, window.rows)
+        is_too_small = window.is_too_small
+        if is_too_small { expected.pause() }
+      }
+    }
+
+    time += 50ms  // README.md says that a size which lasts this long is noticed.
+  }
+
+  Stdin.after(time, "q")
+  with Stdout = SlowTerminal { lags } { expect run_on_screen(edit state) == :quit }
+  expect effects_of_keys(state) == effects_of_keys(expected)
 }
