@@ -26,6 +26,7 @@ These hold on every morning of the week, and on every try at it.
 18. The best score never falls.
 19. Short of quitting, it takes two different keys to throw away the finished mornings of a week that I can still win.
 20. "Through!" never shows while the tip is wider than the morning's next eye.
+21. While the terminal is too small, no key moves, snips or begins anything, however far behind that terminal is.
 
 ## Other rules
 - Every week has the same needles and the same tremors. Each morning has its own twelve eyes, and none is larger than the one before it that morning.
@@ -57,5 +58,6 @@ These hold on every morning of the week, and on every try at it.
 - A needle that's threaded on the clock's last tick counts.
 - A terminal doesn't report a key's release, so one press of Space holds a whole breath.
 - Esc pauses too, and so does making the terminal smaller than 80 by 24. Until it's enlarged, no key of the game's works but Q. In a larger one, the game is centered.
+- In a slow or frozen terminal, keys take effect in order as it catches up, Q included. Each is judged by the size that the terminal had when it was pressed, so one from before it was too small still counts.
 - The clock counts ticks, 25 a second, so a terminal that can't keep up slows the whole game and doesn't skip any of it. Full speed takes about 110 KB a second. A frame counts as shown once it's been taken, so the game can't tell if something on the way, such as ssh, is still holding it.
 - The clock stops while the program is suspended. After Ctrl-Z, a game that was in play comes back paused, and a pause or any other card comes back as it was. If it's stopped in any other way, it goes on as soon as it's resumed.

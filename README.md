@@ -5,7 +5,7 @@ A terminal game. Guide a trembling thread through a dozen needles before the sho
     stet build
     tmp/main
 
-It needs a terminal of at least 80 by 24, with a font that has braille characters.
+It needs a terminal of at least 80 by 24, with a font that has braille characters. Making it smaller pauses the game, and then no key of the game's works but Q, even if the terminal is slow or frozen. If it's too small for less than a twentieth of a second, that may go unnoticed.
 
 | Key | What it does |
 |-|-|

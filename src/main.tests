@@ -135,9 +135,24 @@ test "a frozen terminal that's made too small pauses the game, and keys do nothi
   expect state.game.tip.fibers.size == 7 and state.game.tip.width() == 16
 }
 
+test "keys that look like the start of an escape sequence aren't kept until it's enlarged" {
+  keys = "\x1b" + each("[", "O", "P", "]", "_", "^", "X", "\x1b") + each("", "1", "s", "\rs")
+  state = after_resizing_a_frozen_terminal(79, 24, keys, thaw: 7s)
+  expect state.game.length_cm == 90 and state.stage == :paused
+}
+
 test "keys work in a frozen terminal that's made larger" {
   state = after_resizing_a_frozen_terminal(100, 30, "s", thaw: each(5s, 4500ms))
   expect state.game.length_cm == 75 and state.stage == :playing
+}
+
+test "the first key works once a small terminal has been enlarged" {
+  run_as_written()
+  var state = App.new()
+  resize_after(1s, 80, 23)
+  resize_after(2s, 80, 24)
+  Stdin.after(3s, "\rq")
+  expect run_on_screen(edit state) == :quit and state.stage == :playing
 }
 
 fn after_losing_tuesday() -> App {

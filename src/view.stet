@@ -29,26 +29,44 @@ table action_for(key: Key) -> Action? {
   else                        => none
 }
 
-// This runs again after every key or timer, so it changes the state only inside a handler.
-// `is_caught_up` says whether the terminal has taken the last frame. The game waits until it has.
-pub fn show(edit state: App, is_caught_up: Bool) {
+pub fn fits(columns_available: Int, rows_available: Int) -> Bool {
+  columns_available >= columns and rows_available >= rows
+}
+
+// What the player can see of the game. Keys can arrive late, so the terminal's present size doesn't
+// always tell.
+pub type Sight =
+  // No frame or key is waiting.
+  | caught_up
+  // Some are, but the terminal was large enough when the latest keys to arrive were pressed.
+  | behind
+  // The game couldn't be seen when they were pressed.
+  | hidden
+
+// This runs again after every key or timer, so it changes the state only inside a handler, apart
+// from pausing, which is the same however often it's done.
+pub fn show(edit state: App, sight: Sight) {
   if ui.is_pressed(:char('q')) or ui.is_pressed(:char('Q')) { ui.quit() }
   ui.with_size((columns_available, rows_available) => {
+    is_too_small = not fits(columns_available, rows_available)
     is_tick_due = state.stage is :playing and ui.every("tick", tick_time)
-    if columns_available < columns or rows_available < rows {
-      if is_tick_due { state.pause() }
+    is_hidden = sight is :hidden or (sight is :caught_up and is_too_small)
+    if is_hidden { state.pause() }
+
+    // A key only goes to a handler that the last frame had, so this one is there even while hidden.
+    ui.intercept_keys(event => {
+      :key(key, :plain) = event else return false
+      action = action_for(key) else return false
+      if not is_hidden { state.act(action) }
+      true
+    })
+
+    if is_too_small {
       ui.text("Please enlarge the terminal to {columns} by {rows}, or press Q to quit.")
       return
     }
 
-    ui.intercept_keys(event => {
-      :key(key, :plain) = event else return false
-      action = action_for(key) else return false
-      state.act(action)
-      true
-    })
-
-    if is_tick_due and is_caught_up { state.tick() }
+    if is_tick_due and sight is :caught_up { state.tick() }
     ui.canvas((edit frame) => {
       frame.put_frame((columns_available - columns) / 2, (rows_available - rows) / 2, screen(state))
     })

@@ -18,9 +18,7 @@ fn Sitting.playing() -> Sitting {
 
 fn Sitting.frame(edit self) -> Frame {
   edit state = @state
-  @session.render((edit provider) => with ui.View = edit provider {
-    show(edit state, is_caught_up: true)
-  })
+  @session.render((edit provider) => with ui.View = edit provider { show(edit state, :caught_up) })
 }
 
 fn Sitting.screen(edit self) -> Text { @frame().text() }
