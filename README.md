@@ -18,6 +18,7 @@ It needs a terminal of at least 80 by 24, with a font that has braille character
 | R | At the results of a lost week, starts the morning that you lost over. |
 | Y | Gives up a week that you lost on Tuesday or later, and begins a new one. Press Enter first, which only asks. |
 | Enter, P, Q | Begins the week or the next morning, pauses and quits. |
+| Ctrl-Z | Suspends the program. A game that was in play comes back paused. |
 
 Monday gives you 2:00, Tuesday 1:30, Wednesday 1:15, Thursday 1:05 and Friday 0:55, which is only enough if you hurry. Each morning has its own eyes, and the tremor changes overnight. One spool has to last the week, and the tip carries over too. The week ends early if the shop opens before all twelve are threaded, or the tip is too frayed to go on.
 

@@ -12,7 +12,15 @@ const bytes_per_read = 4096
 // Ctrl-X is no key of the game's, and it ends any escape sequence that's unfinished.
 const cancel: u8 = 0x18
 
-pub shared port Backlog = Pending { add_frame, remove_frame, add_keys, has_keys, take_keys, sight }
+pub shared port Backlog = Pending {
+  add_frame,
+  remove_frame,
+  add_keys,
+  has_keys,
+  take_keys,
+  hide,
+  sight,
+}
 
 data Typed { byte: u8, is_hidden: Bool }
 
@@ -56,6 +64,12 @@ fn Pending.take_keys(edit self, max_bytes: Size) -> List<u8> {
   bytes
 }
 
+// Hides the game for every key that has been read and not yet handled, and until there's a new one.
+fn Pending.hide(edit self) {
+  @is_hidden = true
+  for index in 0..@keys.size { @keys[index].is_hidden = true }
+}
+
 fn Pending.sight(self) -> Sight {
   if @is_hidden { :hidden } else if @frames > 0 or @has_keys() { :behind } else { :caught_up }
 }
@@ -69,11 +83,11 @@ fn listen() -> ScreenIo.read {
   outcome
 }
 
-// Passes everything on to the terminal, but for frames and keys, which go through the backlog.
+// Passes everything on to the terminal, and tells the backlog of each frame, key and suspension.
 pub data WatchedScreen {}
 
 pub WatchedScreen is ScreenIo {
-  forward size, palette, is_full_screen, hold, release, write, wait_for_resize, suspend
+  forward size, palette, is_full_screen, hold, release, write, wait_for_resize
 
   fn draw(self, text: Str) -> ScreenIo.draw {
     Backlog.add_frame()
@@ -95,5 +109,11 @@ pub WatchedScreen is ScreenIo {
     }
 
     :bytes(Backlog.take_keys(max_bytes))
+  }
+
+  // term_ui calls this at Ctrl-Z. The view pauses a game that's hidden, so it comes back paused.
+  fn suspend(self) -> ScreenIo.suspend {
+    Backlog.hide()
+    ScreenIo.suspend()
   }
 }

@@ -233,3 +233,54 @@ test "however far behind a terminal is, a key works just if it was pressed at a 
   with Stdout = SlowTerminal { lags } { expect run_on_screen(edit state) == :quit }
   expect effects_of_keys(state) == effects_of_keys(expected)
 }
+
+const ctrl_z = "\x1a"
+
+fn times_suspended() -> Int {
+  Terminal.set_input_mode.calls.count(call => call.args.mode is :stopped)
+}
+
+test "Ctrl-Z in play suspends the game, and it comes back paused" {
+  run_as_written()
+  var state = after_a_miss()
+  presses = each(1, 2)
+  for index in 0..presses { Stdin.after(1020ms + 5s * index, ctrl_z) }
+  Stdin.after(20s, "q")
+  expect run_on_screen(edit state) == :quit and times_suspended() == presses
+  expect state.stage == :paused and state.game.ticks_left == 3000 - 100 - 25
+  expect Stdout.out.contains("Paused")
+}
+
+test "a card comes back from Ctrl-Z as it was, and the next key works" {
+  run_as_written()
+  var paused = after_a_miss(), asking = after_losing_tuesday()
+  paused.pause()
+  asking.act(:begin)
+  (before, key) = each((App.new(), "\r"), (paused, "p"), (asking, "y"))
+  var state = copy before
+  Stdin.after(1s, ctrl_z)
+  goes_on = each(false, true)
+  if goes_on { Stdin.after(2s, key) }
+  Stdin.after(3s, "q")
+  expect run_on_screen(edit state) == :quit and times_suspended() == 1
+  expect if goes_on { state.stage == :playing } else { state == before }
+}
+
+test "keys that follow Ctrl-Z in a frozen terminal don't end the pause" {
+  run_as_written()
+  var state = after_a_miss()
+  start = Clock.monotonic()
+  Stdin.after(1s, ctrl_z)
+  if each(false, true) {
+    resize_after(2s, 79, 24)
+    resize_after(3s, 80, 24)
+  }
+
+  Stdin.after(4s, each("\r", "ps", "\x1b"))
+  Stdin.after(10s, "q")
+  with Stdout = FrozenTerminal { from: start + 100ms, until: start + 5s } {
+    expect run_on_screen(edit state) == :quit
+  }
+
+  expect times_suspended() == 1 and state.stage == :paused and state.game.length_cm == 90
+}

@@ -40,7 +40,7 @@ pub type Sight =
   | caught_up
   // Some are, but the terminal was large enough when the latest keys to arrive were pressed.
   | behind
-  // The game couldn't be seen when they were pressed.
+  // It was too small when they were pressed, or the program has been suspended since.
   | hidden
 
 // This runs again after every key or timer, so it changes the state only inside a handler, apart
