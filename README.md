@@ -35,6 +35,7 @@ All of this holds on every morning, and on every try at it. A *tick* is one step
 - A miss leaves the tip wider, with one more fiber. That splits from the outermost one that hit, and reaches past where that one was. So a side that hit nothing doesn't change.
 - A twist brings every bent fiber inward, and never widens the tip or removes a fiber.
 - A tip that's wider than the next eye can't go through. Any other has an aim that takes it through, wherever the tremor is, without a held breath. Steering can reach every aim, but it isn't proved that you'll have the time.
+- The message is never "Through!" while the tip is wider than the morning's next eye. Threading a needle ends any older message, and brings "Through!" in every other case where play goes on.
 
 **The spool**
 - A week starts with 90 cm, and every snip takes exactly 15 and gives a fresh tip. Nothing else changes the length, not even a night or another try.
@@ -59,6 +60,7 @@ All of this holds on every morning, and on every try at it. A *tick* is one step
 - The same morning starts over, reset as above, with the same eyes, tremor and time. No hurry, twist's wait or message is left from the lost try.
 - You get the tip that the morning first began with, which is no wider than any of its eyes.
 - The lost try's needles no longer count, and those of earlier mornings still do. Trying again never adds to the score or changes the best.
+- The finished mornings of a week that isn't won are only thrown away by answering the question at its results, and it takes a different action to raise that. The question stays until you answer or try again, and without it, an answer does nothing. After a lost Monday or a won week, a new one begins at once.
 - More needles in the week always score higher, and with as many needles, more thread does.
 - The best score never falls, and only changes to the score of a week that has ended.
 
@@ -74,11 +76,13 @@ All of this holds on every morning, and on every try at it. A *tick* is one step
 - That a tip which swings out of view stays off the lines around it.
 - The dotted line, at each of the 65 aims, and the chalk line. A test player who goes only by the picture threads all twelve on each morning.
 - The top line and the gauges, including the tremor gauge's bars and its mark, the advice and the cards, and which of them offer R. In generated games, what the screen says about the keys is compared with what they'd do.
-- That the game waits for a slow or frozen terminal, and that keys leave it alone in one that's too small.
+- That the warning to twist or snip is what shows in place of "Through!".
+- That the game waits for a slow or frozen terminal, and that keys leave it alone in one that's too small. Generated keys, sizes and lags are run through the real event loop, and just the keys that were pressed at a large enough size have to work.
+- That Ctrl-Z suspends the program, and play comes back paused.
 - Which key does what, how far each one steers, and the pace of 25 ticks a second.
 - Each morning's eyes, time and tremor.
 - The exact waits, bends and points, what a fresh tip is, and that the week can be won.
 
 Overflow and indexes that the compiler can't show to be safe are checked at run time. Nothing is proved about panics.
 
-test/run.stet misses, snips, nudges and threads a needle in the built program. `PROGRAM=tmp/main slow/perfect_game.py` plays a whole week of it. It loses Friday, tries again and hurries through.
+test/run.stet misses, snips, nudges and threads a needle in the built program. It also shrinks a frozen terminal, and suspends the game under a shell. `PROGRAM=tmp/main slow/perfect_game.py` plays a whole week. It loses Friday, tries again and hurries through.
