@@ -119,7 +119,7 @@ test "a fresh tip can be steered into every eye, wherever the tremor is" {
   var steered = Hand.new(morning.rhythm), probe = Tip.fresh()
   for _ in 0..each(0..hand.tremor_period) { steered.tick() }
   for _ in 0..30 {
-    if players.steering_toward(steered.height(), eye.middle()) is some(step) { steered.steer(step) }
+    if players.arrow_toward(steered.height(), eye.middle()) is some(step) { steered.steer(step) }
   }
 
   expect probe.push_at(eye, steered.height()) == 0
@@ -187,7 +187,7 @@ fn ways_through(state: Game) -> List<Int> {
 }
 
 fn attempt_at(edit state: Game, aim: Int) -> Attempt? {
-  attempt(edit state, now => players.steering_to(now.hand.aim, aim))
+  attempt(edit state, now => players.arrow_or_nudge_toward(now.hand.aim, aim))
 }
 
 // Misses the first needle twice on its top rim, twists the tip straight, and threads eleven.

@@ -9,21 +9,21 @@ import ./week { Morning }
 pub fn fresh(morning: Morning) -> Game { Game.starting(morning, Tip.fresh(), 90) }
 
 // Returns the arrow that moves `aim` toward `target`, or none if it's as near as arrows can get.
-pub fn steering_toward(aim: Int, target: Int) -> Step? {
+pub fn arrow_toward(aim: Int, target: Int) -> Step? {
   if aim > target + 1 { :up } else if aim < target - 1 { :down } else { none }
 }
 
 // The same, but it ends with a nudge if that's needed to get all the way.
-pub fn steering_to(aim: Int, target: Int) -> Step? {
+pub fn arrow_or_nudge_toward(aim: Int, target: Int) -> Step? {
   if aim == target + 1 { return :nudge_up }
   if aim == target - 1 { return :nudge_down }
-  steering_toward(aim, target)
+  arrow_toward(aim, target)
 }
 
 // A beginner aims at the middle of the eye, and ignores the tremor.
 pub fn beginner_steering(state: Game) -> Step? {
   eye = try state.next_eye()
-  steering_toward(state.hand.aim, eye.middle())
+  arrow_toward(state.hand.aim, eye.middle())
 }
 
 // Returns where the tremor will be at the needle, unless there's a twist or a hurry before it.
@@ -34,7 +34,7 @@ fn tremor_at_needle(state: Game) -> Int {
 // An expert has learned the tremor, and allows for where it will be at the needle.
 pub fn expert_steering(state: Game) -> Step? {
   eye = try state.next_eye()
-  steering_toward(state.hand.aim, eye.middle() - tremor_at_needle(state))
+  arrow_toward(state.hand.aim, eye.middle() - tremor_at_needle(state))
 }
 
 // Aims to pass the top or bottom rim with `room` dots to spare. With less than no room, the tip
@@ -44,7 +44,10 @@ pub fn steering_by_rim(state: Game, rim: Side, room: Int) -> Step? {
   axis = state.hand.aim + tremor_at_needle(state)
   ends = state.tip.fibers.map(fiber => fiber.height(axis))
   spare = if rim is :upper { (try ends.min()) - eye.top } else { eye.bottom - 1 - try ends.max() }
-  steering_to(axis, if rim is :upper { axis - (spare - room) } else { axis + (spare - room) })
+  arrow_or_nudge_toward(
+    axis,
+    if rim is :upper { axis - (spare - room) } else { axis + (spare - room) },
+  )
 }
 
 pub fn no_steering(_state: Game) -> Step? { none }

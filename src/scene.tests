@@ -81,7 +81,7 @@ test "at a miss, each fiber's end is drawn where the rules have it" (
 ) {
   var state = players.fresh(morning)
   for aim in aims {
-    result = players.attempt(edit state, now => players.steering_to(now.hand.aim, aim))
+    result = players.attempt(edit state, now => players.arrow_or_nudge_toward(now.hand.aim, aim))
     if result is not some(:missed(_)) { continue }
 
     sight = Sight.of(state)
@@ -274,7 +274,7 @@ test "a player who goes by the guides and the picture alone threads all twelve" 
     opening = all_heights.filter(y => not sight.metal.has((needle, y)))
     target = opening[opening.size / 2] - swing
     for _ in 0..22 {
-      if players.steering_toward(sight.dotted_line(), target) is some(step) { state.steer(step) }
+      if players.arrow_toward(sight.dotted_line(), target) is some(step) { state.steer(step) }
 
       sight = Sight.of(state)
     }
