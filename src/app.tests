@@ -1,23 +1,9 @@
+import ./play
 import ./players
 
-fn App.playing() -> App {
-  var state = App.new()
-  state.act(:begin)
-  state
-}
-
-// Plays until the tip reaches a needle, or the game ends.
-fn App.attempt(edit self, steering: fn(Game) -> Step?) {
-  before = (@game.threaded, @game.tip.fibers.size)
-  while @game.outcome() is none and (@game.threaded, @game.tip.fibers.size) == before {
-    if steering(@game) is some(step) { @act(:move(:steer(step))) }
-    @tick()
-  }
-}
-
 test "after the last needle, the thread is pulled through while the clock and the keys are off" {
-  var state = App.playing()
-  for _ in 0..12 { state.attempt(players.expert_steering) }
+  var state = play.app_on(:monday)
+  for _ in 0..12 { play.to_needle(edit state, players.expert_steering) }
   won = state.game
   for _ in 0..24 {
     expect state.stage == :playing
@@ -34,27 +20,23 @@ test "after the last needle, the thread is pulled through while the clock and th
 }
 
 test "a tip that's too frayed for the next eye ends the game as it leaves the one before" {
-  var state = App.playing()
-  for _ in 0..5 {
-    state.attempt(players.steering_away)
-    state.act(:move(:snip))
-  }
-
-  while state.game.threaded < 10 { state.attempt(players.expert_steering) }
-  for _ in 0..3 { state.attempt(players.steering_away) }
+  var state = play.app_on(:monday)
+  for _ in 0..5 { play.miss_and_snip(edit state) }
+  while state.game.threaded < 10 { play.to_needle(edit state, players.expert_steering) }
+  for _ in 0..3 { play.miss(edit state) }
   state.act(:move(:snip))
   expect state.notice == :too_short_to_snip and state.stage == :playing
 
   // Nine fibers fit the eleventh eye, but not the twelfth.
   while state.game.tip.has_bent_fibers() { state.act(:move(:twist)) }
   while state.game.twist_ticks_left > 0 or state.game.is_backing_off { state.tick() }
-  state.attempt(players.expert_steering)
+  play.to_needle(edit state, players.expert_steering)
   expect state.stage == :results(:too_frayed) and state.best_score == 1115
 }
 
 test "Enter does nothing in the middle of a game" {
-  var state = App.playing()
-  state.attempt(players.steering_away)
+  var state = play.app_on(:monday)
+  play.miss(edit state)
   before = copy state
   state.act(:begin)
   expect state == before
@@ -62,14 +44,14 @@ test "Enter does nothing in the middle of a game" {
 
 // Threads Monday's needles with a tip that's still bent from grazing the first.
 fn App.overnight_with_a_bent_tip() -> App {
-  var state = App.playing()
-  state.attempt(now => players.steering_by_rim(now, :upper, -1))
+  var state = play.app_on(:monday)
+  play.to_needle(edit state, now => players.steering_by_rim(now, :upper, -1))
   for _ in 0..2 { state.act(:move(:twist)) }
   while state.game.threaded < 12 {
-    state.attempt(now => players.steering_by_rim(now, :upper, 0))
+    play.to_needle(edit state, now => players.steering_by_rim(now, :upper, 0))
   }
 
-  while state.stage is :playing { state.tick() }
+  play.to_end(edit state, players.no_steering)
   state
 }
 
@@ -91,20 +73,16 @@ test "fibers that were bent as a morning began are bent again for each try" {
   for _ in 0..2 {
     state.act(:move(:twist))
     expect first.tip.has_bent_fibers() and not state.game.tip.has_bent_fibers()
-    while state.stage is :playing { state.attempt(players.steering_away) }
+    play.to_end(edit state, players.steering_away)
     state.act(:try_again)
     expect state.game == first
   }
 }
 
 test "the best score is a whole week's, even if the score was higher on the way" {
-  var state = App.playing()
-  for _ in 0..12 { state.attempt(players.expert_steering) }
-  while state.stage is :playing { state.tick() }
-  state.act(:begin)
-  state.attempt(players.steering_away)
-  state.act(:move(:snip))
-  while state.stage is :playing { state.attempt(players.steering_away) }
+  var state = play.app_on(:tuesday)
+  play.miss_and_snip(edit state)
+  play.to_end(edit state, players.steering_away)
   expect state.stage == :results(:shop_opened) and state.best_score == 1275
 }
 
@@ -113,12 +91,11 @@ test "the best score is a whole week's, even if the score was higher on the way"
 data Try { needles: game.Threaded, snips_first: Bool }
 
 test "over any run of tries, each needle and each snip counts once" (tries: [Try; 8]) {
-  var state = App.playing(), mornings_done = 0, length = 90, best = 0
+  var state = play.app_on(:monday), mornings_done = 0, length = 90, best = 0
   var first = copy state.game
   for plan in tries {
     if plan.snips_first and length > 15 {
-      state.attempt(players.steering_away)
-      state.act(:move(:snip))
+      play.miss_and_snip(edit state)
       length -= 15
     }
 

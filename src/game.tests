@@ -1,6 +1,5 @@
-import ./players {
-  attempt, beginner_steering, expert_steering, no_steering, play_out, steering_away,
-}
+import ./play { attempt, elapsed }
+import ./players { beginner_steering, expert_steering, no_steering, steering_away }
 
 test "the thread reaches the first needle in four seconds, and goes on to the next" {
   var state = Game.new()
@@ -16,20 +15,28 @@ test "after a miss, the thread backs off and tries the same needle again" {
   expect attempt(edit state, expert_steering) == :threaded
 }
 
+fn monday_played_by(steering: fn(Game) -> Step?) -> Game {
+  var state = Game.new()
+  play.to_end(edit state, steering)
+  state
+}
+
 test "a player who has learned the tremor threads all twelve without a miss" {
-  state = play_out(expert_steering)
+  state = monday_played_by(expert_steering)
   expect state.outcome() == :all_threaded and state.threaded == 12 and state.tip == Tip.fresh()
   expect state.score() == 1290
 }
 
 test "ignoring the tremor is enough for the large eyes, but not for the small ones" {
-  expect 3 <= play_out(beginner_steering).threaded <= 8
+  expect 3 <= monday_played_by(beginner_steering).threaded <= 8
 }
 
-test "leaving the keys alone gets almost nowhere" { expect play_out(no_steering).threaded <= 1 }
+test "leaving the keys alone gets almost nowhere" {
+  expect monday_played_by(no_steering).threaded <= 1
+}
 
 test "nothing moves once the shop has opened" {
-  ended = play_out(steering_away)
+  ended = monday_played_by(steering_away)
   expect ended.outcome() == :shop_opened and ended.ticks_left == 0
 
   var later = copy ended
@@ -38,12 +45,12 @@ test "nothing moves once the shop has opened" {
 
 test "a twist holds the thread still while the clock and the tremor go on" {
   var state = Game.new()
-  _ = attempt(edit state, steering_away)
+  play.miss(edit state)
   while state.is_backing_off { _ = state.tick() }
 
   before = copy state
   expect state.twist() and state.tip.width() == before.tip.width() - 4
-  for _ in 0..8 { _ = state.tick() }
+  play.pass_ticks(edit state, 8)
   expect state.gap == 100 and state.ticks_left == before.ticks_left - 8
   expect state.hand.phase == (before.hand.phase + 8) % 48
   _ = state.tick()
@@ -59,7 +66,7 @@ fn ticks_to_needle(take state: Game) -> Int {
 
 test "a miss costs five seconds, each twist adds its own wait, and a snip ends that wait" {
   var state = Game.new()
-  _ = attempt(edit state, steering_away)
+  play.miss(edit state)
   expect ticks_to_needle(state) == 126
   expect state.twist() and state.twist() and ticks_to_needle(state) == 126 + 16
   expect state.snip() == :cut and ticks_to_needle(state) == 126
@@ -70,21 +77,21 @@ test "twisting or snipping a fresh tip costs nothing" {
   expect not state.twist() and state.snip() == :already_fresh and state == Game.new()
 }
 
-// Misses and snips until there's only one piece of thread left.
-fn with_no_snips_left() -> Game {
+test "each snip takes 15 cm, and the last piece can't be cut" {
   var state = Game.new()
   for length_cm in [75, 60, 45, 30, 15] {
-    _ = attempt(edit state, steering_away)
+    play.miss(edit state)
     expect state.snip() == :cut and state.length_cm == length_cm and state.tip == Tip.fresh()
   }
 
-  state
+  play.miss(edit state)
+  expect state.snip() == :too_short and state.length_cm == 15 and state.score() == 15
 }
 
-test "each snip takes 15 cm, and the last piece can't be cut" {
-  var state = with_no_snips_left()
-  _ = attempt(edit state, steering_away)
-  expect state.snip() == :too_short and state.length_cm == 15 and state.score() == 15
+fn with_no_snips_left() -> Game {
+  var state = Game.new()
+  for _ in 0..5 { play.miss_and_snip(edit state) }
+  state
 }
 
 test "the game ends as soon as the tip can never fit" {
@@ -92,16 +99,16 @@ test "the game ends as soon as the tip can never fit" {
   while state.threaded < 11 { expect attempt(edit state, expert_steering) == :threaded }
 
   // The last eye has room for eight fibers.
-  for _ in 0..2 { _ = attempt(edit state, steering_away) }
+  for _ in 0..2 { play.miss(edit state) }
   expect state.tip.fibers.size == 8 and state.outcome() is none
-  _ = attempt(edit state, steering_away)
+  play.miss(edit state)
   expect state.outcome() == :too_frayed and state.score() == 1115
 }
 
 test "a tip with as many fibers as the last eye is wide fits if it arrives at the right moment" {
   var state = with_no_snips_left()
   while state.threaded < 11 { expect attempt(edit state, expert_steering) == :threaded }
-  for _ in 0..2 { _ = attempt(edit state, steering_away) }
+  for _ in 0..2 { play.miss(edit state) }
   while state.twist() {}
   expect state.tip.width() == 8 and state.outcome() is none
 
@@ -130,7 +137,7 @@ fn play_carefully(holds_breath: Bool) -> Game {
   var state = Game.new()
   while state.outcome() is none {
     eye = state.next_eye() else panic("the game isn't over")
-    if beginner_steering(state) is some(step) { state.steer(step) }
+    play.steer(edit state, beginner_steering)
     if holds_breath and state.gap == 12 and not state.is_backing_off { _ = state.hold_breath() }
     if state.tip.fibers.size > eye.size() - 2 { _ = state.snip() }
     _ = state.twist()
@@ -146,9 +153,9 @@ test "care and a held breath go a long way, but the last eye takes a knowledge o
 }
 
 test "the tip swings at the needle as it did at the chalk line, one period earlier" {
-  var state = players.fresh(each(Morning.all)), at_chalk: Int? = none
+  var state = play.fresh(each(Morning.all)), at_chalk: Int? = none
   while state.outcome() is none {
-    if expert_steering(state) is some(step) { state.steer(step) }
+    play.steer(edit state, expert_steering)
     if state.tick() is not none { expect at_chalk.take() == state.hand.tremor() }
     if state.gap == hand.tremor_period { at_chalk = state.hand.tremor() }
   }
@@ -226,7 +233,7 @@ test "a fresh tip goes through the first eye at the aims from 23 to 45" {
 fn arriving(morning: Morning, splayed: Tip, threaded: Threaded, phase: hand.Phase) -> Game {
   var trembling = Hand.new(morning.rhythm)
   while (trembling.phase + 1) % hand.tremor_period != phase { trembling.tick() }
-  Game { ..players.fresh(morning), tip: splayed, hand: trembling, threaded, gap: 1 }
+  Game { ..play.fresh(morning), tip: splayed, hand: trembling, threaded, gap: 1 }
 }
 
 // Has the outermost fiber on one side hit a rim.
@@ -283,13 +290,6 @@ test "a tip that's twisted just until the eye turns green has a way through" (
   expect not ways_through(arriving(morning, splayed, threaded, phase)).is_empty()
 }
 
-fn wait(edit state: Game, ticks: Size) {
-  for _ in 0..ticks { _ = state.tick() }
-}
-
-// Returns how many ticks have passed since the morning began.
-fn elapsed(state: Game) -> Int { 25 * state.morning.seconds - state.ticks_left }
-
 test "a hurry lands exactly on the chalk line, and pressing again adds no speed" {
   is_pressed_again = each(false, true)
   var state = Game.new(), gaps = List<Int>()
@@ -308,7 +308,7 @@ test "a press only counts short of the chalk line, and isn't kept for the next n
   (pressed_after, arrival) = each((49, 98), (50, 99), (51, 100), (52, 100), (60, 100), (99, 100))
   var state = Game.new()
   state.steer(:up)
-  wait(edit state, pressed_after)
+  play.pass_ticks(edit state, pressed_after)
   state.hurry()
   expect attempt(edit state, no_steering) == :threaded and elapsed(state) == arrival
   expect ticks_to_needle(state) == 124
@@ -323,7 +323,7 @@ test "a hurry follows backing off, waits for a twist, and outlasts a snip" {
   while state.is_backing_off { _ = state.tick() }
   expect elapsed(state) == 126 and ticks_to_needle(state) == 192 - 126
 
-  wait(edit state, 5)
+  play.pass_ticks(edit state, 5)
   var snipped = copy state
   expect snipped.snip() == :cut and ticks_to_needle(snipped) == 192 - 131
 
@@ -337,8 +337,8 @@ test "the clock, the tremor and the breath keep their pace in a hurry" {
   hurried.hurry()
   expect hurried.hold_breath() and usual.hold_breath()
   for _ in 0..30 {
-    wait(edit hurried, 1)
-    wait(edit usual, 1)
+    play.pass_ticks(edit hurried, 1)
+    play.pass_ticks(edit usual, 1)
     expect hurried.hand == usual.hand and hurried.ticks_left == usual.ticks_left
   }
 }
@@ -347,10 +347,10 @@ test "whenever it's hurried, the tip swings at the needle as it did at the chalk
   morning: Morning,
   waits: [u8; 20],
 ) {
-  var state = players.fresh(morning), at_chalk: Int? = none
+  var state = play.fresh(morning), at_chalk: Int? = none
   for ticks in waits {
     for _ in 0..ticks {
-      if beginner_steering(state) is some(step) { state.steer(step) }
+      play.steer(edit state, beginner_steering)
       if state.tick() is not none { expect at_chalk.take() == state.hand.tremor() }
       if state.gap == 48 and not state.is_backing_off { at_chalk = state.hand.tremor() }
     }
@@ -361,7 +361,7 @@ test "whenever it's hurried, the tip swings at the needle as it did at the chalk
 
 // Returns the tremor at each tick from 0 to 48 of a morning.
 fn tremors_on(morning: Morning) -> List<Int> {
-  var state = players.fresh(morning), seen = List<Int>()
+  var state = play.fresh(morning), seen = List<Int>()
   for _ in 0..=48 {
     seen.push(state.hand.tremor())
     _ = state.tick()
@@ -386,10 +386,10 @@ test "each morning has its own way through the first eye, and its own time" {
     (:friday, 31, 41, 55),
   )
 
-  var state = players.fresh(morning)
+  var state = play.fresh(morning)
   expect ways_through(state) == List.filled_by(lowest - highest + 1, i => highest + i)
-  wait(edit state, 25 * seconds - 1)
+  play.pass_ticks(edit state, 25 * seconds - 1)
   expect state.outcome() is none
-  wait(edit state, 1)
+  play.pass_ticks(edit state, 1)
   expect state.outcome() == :shop_opened
 }

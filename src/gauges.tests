@@ -1,24 +1,7 @@
+import ./play
 import ./players
 import ./tip { Tip }
 import ./week { Morning }
-
-fn playing() -> App {
-  var state = App.new()
-  state.act(:begin)
-  state
-}
-
-// Threads every needle before this morning, and begins it.
-fn playing_on(morning: Morning) -> App {
-  var state = playing()
-  while state.game.morning != morning {
-    expect state.stage is :playing | :overnight
-    if players.expert_steering(state.game) is some(step) { state.act(:move(:steer(step))) }
-    if state.stage is :overnight { state.act(:begin) } else { state.tick() }
-  }
-
-  state
-}
 
 fn drawn(state: App) -> Frame {
   var frame = Frame.new((80, 24))
@@ -45,11 +28,11 @@ fn tremor_gauge(state: App) -> List<Bar> {
 }
 
 test "the tremor gauge shows the big swing up and down, and then the shiver" {
-  expect shows(playing(), "Tremor  ▄▆▇██▇▅▄▂▁▁▁▃▄▆▇▆▅▄▂▂▂▃▄")
+  expect shows(play.app_on(:monday), "Tremor  ▄▆▇██▇▅▄▂▁▁▁▃▄▆▇▆▅▄▂▂▂▃▄")
 }
 
 test "the mark crosses the tremor gauge once a period, on a bar that's as high as the tip" {
-  var state = playing_on(each(Morning.all))
+  var state = play.app_on(each(Morning.all))
   for tick in 0..3 * 48 {
     bars = tremor_gauge(state)
     expect bars.size == 24 and bars.count(each_bar => each_bar.is_marked) == 1
@@ -67,7 +50,7 @@ test "the mark crosses the tremor gauge once a period, on a bar that's as high a
 }
 
 test "a held breath leaves the tremor gauge as it is, so the rhythm can still be followed" {
-  var calm = playing(), shaky = playing()
+  var calm = play.app_on(:monday), shaky = play.app_on(:monday)
   calm.act(:move(:hold_breath))
   for _ in 0..30 {
     expect tremor_gauge(calm) == tremor_gauge(shaky)
@@ -90,28 +73,17 @@ test "the breath's bar empties while it's held, and fills as it comes back" {
     (225, 18, "ready"),
   )
 
-  var state = playing()
+  var state = play.app_on(:monday)
   state.act(:move(:hold_breath))
-  for _ in 0..ticks { state.tick() }
+  play.pass_ticks(edit state, ticks)
   expect shows(state, "Breath  {filled_to(cells)} {note}")
 }
 
-// Plays until the tip has missed a needle.
-fn miss(edit state: App, steering: fn(Game) -> hand.Step?) {
-  fibers = state.game.tip.fibers.size
-  while state.game.tip.fibers.size == fibers {
-    expect state.stage == :playing
-    if steering(state.game) is some(step) { state.act(:move(:steer(step))) }
-    state.tick()
-  }
-}
-
 test "each snip takes a sixth of the thread's bar" {
-  var state = playing()
+  var state = play.app_on(:monday)
   for snips in 0..=5 {
     expect shows(state, "Thread  {filled_to(18 - 3 * snips)} {90 - 15 * snips} cm")
-    miss(edit state, players.steering_away)
-    state.act(:move(:snip))
+    play.miss_and_snip(edit state)
   }
 
   expect shows(state, "too short to snip again") and shows(state, "{filled_to(3)} 15 cm")
@@ -122,7 +94,7 @@ fn color_of(runs: [Run], text: Str) -> Color? {
 }
 
 test "the clock only shows 0:00 when the time is up, and is red for the last 15 seconds" {
-  var state = playing()
+  var state = play.app_on(:monday)
   (ticks_left, time, color) = each(
     (2976, "2:00", Color.usual),
     (2975, "1:59", :usual),
@@ -141,16 +113,16 @@ test "the row of needles fills in as they're threaded" {
   for done in 0..=12 {
     texts = progress(current).map(run => run.text)
     expect texts.join("") == "Monday  Needles {"ϕ".repeat(done)}{"│".repeat(12 - done)} {done}/12"
-    _ = players.attempt(edit current, players.expert_steering)
+    _ = play.attempt(edit current, players.expert_steering)
   }
 }
 
 test "the advice and the eye's color only warn of a tip that can't fit" {
   var current = Game.new()
-  while current.threaded < 11 { _ = players.attempt(edit current, players.expert_steering) }
+  while current.threaded < 11 { _ = play.attempt(edit current, players.expert_steering) }
 
   // The last eye is eight dots wide.
-  for _ in 0..2 { _ = players.attempt(edit current, players.steering_away) }
+  for _ in 0..2 { play.miss(edit current) }
   while current.tip.width() > 8 {
     expect advice(current).text.contains("Twist it!") and color_of(tip_gauge(current), "8") == :red
     expect current.twist()
@@ -159,12 +131,12 @@ test "the advice and the eye's color only warn of a tip that can't fit" {
   expect current.tip.fibers.size == 8 and color_of(tip_gauge(current), "8") == :green
   expect advice(current).text.contains("A breath only lasts a second")
 
-  _ = players.attempt(edit current, players.steering_away)
+  play.miss(edit current)
   expect advice(current).text.contains("Only a snip will do")
 }
 
 test "it stops saying that you're catching your breath once you've caught it" {
-  var state = playing()
+  var state = play.app_on(:monday)
   for _ in 0..225 {
     state.act(:move(:hold_breath))
     state.tick()
@@ -176,20 +148,20 @@ test "it stops saying that you're catching your breath once you've caught it" {
 }
 
 test "a miss only suggests a snip while there's one left" {
-  var state = playing()
+  var state = play.app_on(:monday)
   for snips in 0..=5 {
-    miss(edit state, players.steering_away)
+    play.miss(edit state)
     expect shows(state, "splayed. {if snips < 5 { "Twist or snip" } else { "Twist" }} to narrow")
     state.act(:move(:snip))
   }
 }
 
 test "the advice about the chalk line allows for a breath, which changes the swing" {
-  var state = playing()
+  var state = play.app_on(:monday)
   while state.game.gap > 48 { state.tick() }
   state.act(:move(:hold_breath))
   at_chalk = copy state
-  for _ in 0..48 { state.tick() }
+  play.pass_ticks(edit state, 48)
   expect at_chalk.game.hand.tremor() == -2 and state.game.hand.tremor() == -8
   expect shows(at_chalk, "the chalk line, barring a twist or breath.")
 }
@@ -223,12 +195,8 @@ test "whatever keys are pressed, what the screen says about them is true" (
   moves: [app.Move; 12],
 ) {
   set_time_limit(120s)
-  var state = playing_on(morning)
-  for _ in 0..snips {
-    miss(edit state, players.steering_away)
-    state.act(:move(:snip))
-  }
-
+  var state = play.app_on(morning)
+  for _ in 0..snips { play.miss_and_snip(edit state) }
   for move in moves {
     state.act(:move(move))
     for _ in 0..40 {
@@ -239,17 +207,13 @@ test "whatever keys are pressed, what the screen says about them is true" (
 }
 
 test "on every morning, a splayed tip is cheered until it won't fit, and then warned" {
-  var state = playing_on(each(Morning.all))
-  miss(edit state, now => players.steering_by_rim(now, :upper, -1))
+  var state = play.app_on(each(Morning.all))
+  play.to_needle(edit state, now => players.steering_by_rim(now, :upper, -1))
+  expect state.game.threaded == 0
   for eye in copy state.game.morning.eyes[1..] {
     before = state.game.threaded
     while state.game.threaded == before {
-      expect state.stage == :playing
-      if players.steering_by_rim(state.game, :upper, 0) is some(step) {
-        state.act(:move(:steer(step)))
-      }
-
-      state.tick()
+      play.to_needle(edit state, now => players.steering_by_rim(now, :upper, 0))
     }
 
     fits = state.game.tip.width() <= eye.size()

@@ -4,6 +4,7 @@ import sockets { FakeSignals }
 import system { FakeEnv, FakeLog, FakeStdin, FakeStdout }
 import tasks
 import unix { FakeTerminal }
+import ./play
 import ./players
 
 with Env = FakeEnv.new(),
@@ -105,10 +106,9 @@ fn resize_after(time: Duration, columns: Int, rows: Int) {
 }
 
 fn after_a_miss() -> App {
-  var state = App.new()
-  state.act(:begin)
+  var state = play.app_on(:monday)
   for _ in 0..16 { state.act(:move(:steer(:down))) }
-  for _ in 0..100 { state.tick() }
+  play.pass_ticks(edit state, 100)
   state
 }
 
@@ -156,16 +156,9 @@ test "the first key works once a small terminal has been enlarged" {
 }
 
 fn after_losing_tuesday() -> App {
-  var state = App.new()
-  while not state.can_try_again() {
-    state.act(:begin)
-    if state.game.morning is :monday and players.expert_steering(state.game) is some(step) {
-      state.act(:move(:steer(step)))
-    }
-
-    state.tick()
-  }
-
+  var state = play.app_on(:tuesday)
+  play.to_end(edit state, players.no_steering)
+  expect state.can_try_again()
   state
 }
 

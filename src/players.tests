@@ -1,12 +1,8 @@
-// Ways of playing, for the tests to share.
-import ./game { Attempt, Game }
+// Ways of steering, for the tests to share. Each returns the next step that a player would take.
+import ./game { Game }
 import ./hand { Step }
 import ./needles
-import ./tip { Side, Tip }
-import ./week { Morning }
-
-// Returns the start of a morning, with a fresh tip and the whole spool.
-pub fn fresh(morning: Morning) -> Game { Game.starting(morning, Tip.fresh(), 90) }
+import ./tip { Side }
 
 // Returns the arrow that moves `aim` toward `target`, or none if it's as near as arrows can get.
 pub fn arrow_toward(aim: Int, target: Int) -> Step? {
@@ -56,20 +52,4 @@ pub fn no_steering(_state: Game) -> Step? { none }
 pub fn steering_away(state: Game) -> Step? {
   eye = try state.next_eye()
   if eye.middle() < needles.view_height / 2 { :down } else { :up }
-}
-
-// Plays until the tip reaches a needle. Returns none if the game ends first.
-pub fn attempt(edit state: Game, steering: fn(Game) -> Step?) -> Attempt? {
-  while state.outcome() is none {
-    if steering(state) is some(step) { state.steer(step) }
-    if state.tick() is some(result) { return result }
-  }
-
-  none
-}
-
-pub fn play_out(steering: fn(Game) -> Step?) -> Game {
-  var state = Game.new()
-  while attempt(edit state, steering) is not none {}
-  state
 }

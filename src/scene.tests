@@ -1,4 +1,5 @@
 import ./hand
+import ./play
 import ./players
 import ./tip { Side }
 import ./week { Morning }
@@ -61,7 +62,7 @@ fn ends_in_view(fibers: [Fiber], axis: Int) -> List<Int> {
 
 test "every eye is drawn with exactly the opening that the rules use" {
   // Friday's last needle only comes in time after a hurry.
-  var state = players.fresh(each(Morning.all))
+  var state = play.fresh(each(Morning.all))
   for eye in state.morning.eyes {
     while state.gap > run_up { _ = state.tick() }
     sight = Sight.of(state)
@@ -71,7 +72,7 @@ test "every eye is drawn with exactly the opening that the rules use" {
     }
 
     state.hurry()
-    expect players.attempt(edit state, players.expert_steering) == :threaded
+    expect play.attempt(edit state, players.expert_steering) == :threaded
   }
 }
 
@@ -79,9 +80,9 @@ test "at a miss, each fiber's end is drawn where the rules have it" (
   morning: Morning,
   aims: [needles.Height; 4],
 ) {
-  var state = players.fresh(morning)
+  var state = play.fresh(morning)
   for aim in aims {
-    result = players.attempt(edit state, now => players.arrow_or_nudge_toward(now.hand.aim, aim))
+    result = play.attempt(edit state, now => players.arrow_or_nudge_toward(now.hand.aim, aim))
     if result is not some(:missed(_)) { continue }
 
     sight = Sight.of(state)
@@ -125,10 +126,10 @@ fn tick_and_look(edit state: Game) {
 
 test "at every tick of a perfect morning, hurried or not, the picture agrees with the rules" {
   (morning, is_hurried) = (each(Morning.all), each(false, true))
-  var state = players.fresh(morning)
+  var state = play.fresh(morning)
   while state.outcome() is none or state.is_pulling_through() {
     if is_hurried { state.hurry() }
-    if players.expert_steering(state) is some(step) { state.steer(step) }
+    play.steer(edit state, players.expert_steering)
     tick_and_look(edit state)
   }
 
@@ -141,10 +142,10 @@ test "so it does when a lopsided tip scrapes through and is pulled hard the othe
   var state = Game.new()
 
   // Graze one rim of the first eye, and then come as near to that rim as the bent tip can.
-  expect players.attempt(edit state, now => players.steering_by_rim(now, toward, depth))
+  expect play.attempt(edit state, now => players.steering_by_rim(now, toward, depth))
     is some(:missed(_))
   while state.threaded == 0 and state.outcome() is none {
-    if players.steering_by_rim(state, toward, 0) is some(step) { state.steer(step) }
+    play.steer(edit state, now => players.steering_by_rim(now, toward, 0))
     tick_and_look(edit state)
   }
 
@@ -163,8 +164,8 @@ test "so it does whatever keys are pressed" (
   stretches: [(Key?, Steering); 12],
 ) {
   set_time_limit(120s)
-  var state = players.fresh(morning)
-  for _ in 0..needles_done { _ = players.attempt(edit state, players.expert_steering) }
+  var state = play.fresh(morning)
+  for _ in 0..needles_done { _ = play.attempt(edit state, players.expert_steering) }
   for (key, steering) in stretches {
     match key {
       some(:hurry) => state.hurry()
@@ -204,7 +205,7 @@ fn Sight.dotted_line(self) -> Int {
 
 test "the dotted line runs ahead of the tip, where a still hand would take the middle fibers" {
   var state = Game.new()
-  for _ in 0..each(0, 5, 11) { _ = players.attempt(edit state, players.expert_steering) }
+  for _ in 0..each(0, 5, 11) { _ = play.attempt(edit state, players.expert_steering) }
   gap = each(100, 70, 30)
   while state.gap > gap { _ = state.tick() }
   for _ in 0..32 { state.steer(:up) }
@@ -231,7 +232,7 @@ test "at every aim, the fibers in view are where the rules have them, and a nudg
   ticks = each(6, 67, 100, 165)
   var state = Game.new()
   for _ in 0..16 { state.steer(:up) }
-  for _ in 0..ticks { _ = state.tick() }
+  play.pass_ticks(edit state, ticks)
 
   var before = Sight {}
   for aim in 4..=68 {
@@ -254,7 +255,7 @@ test "a player who goes by the guides and the picture alone threads all twelve" 
     (Morning.thursday, false),
     (Morning.friday, true),
   )
-  var state = players.fresh(morning)
+  var state = play.fresh(morning)
   for _ in 0..needles.count {
     if is_hurried { state.hurry() }
     while state.gap > run_up { _ = state.tick() }
@@ -279,7 +280,7 @@ test "a player who goes by the guides and the picture alone threads all twelve" 
       sight = Sight.of(state)
     }
 
-    expect players.attempt(edit state, players.no_steering) == :threaded
+    expect play.attempt(edit state, players.no_steering) == :threaded
     expect Sight.of(state).tip_height() == sight.dotted_line() + swing
   }
 

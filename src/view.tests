@@ -1,4 +1,5 @@
 import ./hand
+import ./play { Playable, elapsed }
 import ./players
 
 // A Session runs the view with no terminal.
@@ -43,6 +44,36 @@ fn Sitting.wait(edit self, ticks: Size) {
     @session.advance(40ms)
     _ = @screen()
   }
+}
+
+// The tests' own list of keys, which is kept apart from the view's.
+table key_for(move: app.Move) -> Str {
+  :steer(:up)         => "k"
+  :steer(:down)       => "j"
+  :steer(:nudge_up)   => "i"
+  :steer(:nudge_down) => "m"
+  :hurry              => "l"
+  :hold_breath        => " "
+  :twist              => "t"
+  :snip               => "s"
+}
+
+Sitting is Playable {
+  fn now(self) -> read game.Game { @state.game }
+
+  fn is_in_play(self) -> Bool { @state.stage is :playing }
+
+  fn make(edit self, move: app.Move) { @press(key_for(move)) }
+
+  // Unlike `wait`, this leaves out the timer and the drawing, so it's quick.
+  fn pass_tick(edit self) { @state.tick() }
+}
+
+test "a test player's steps press the keys that take those steps" {
+  (step, aim) = each((hand.Step.up, 34), (:down, 38), (:nudge_up, 35), (:nudge_down, 37))
+  var sitting = Sitting.playing()
+  play.steer(edit sitting, _ => step)
+  expect sitting.state.game.hand.aim == aim
 }
 
 test "the arrows steer, and so do K and J" {
@@ -211,7 +242,7 @@ test "a nudge or a hurry does nothing at the introduction, a pause, the results 
     each(("", 0, (80, 24)), ("\rp", 0, (80, 24)), ("\r", 3000, (80, 24)), ("\r", 0, (79, 24)))
 
   sitting.press(keys)
-  for _ in 0..ticks { sitting.state.tick() }
+  play.pass_ticks(edit sitting, ticks)
   sitting.resize(size)
   before = copy sitting.state
   sitting.press(each("i", "I", "m", "M", "l", "L", "\x1b[C"))
@@ -255,7 +286,7 @@ test "Enter in a terminal that's too small doesn't skip the instructions" {
 
 test "no thread is snipped in a terminal that's too small" {
   var sitting = Sitting.playing()
-  sitting.attempt(players.steering_away)
+  play.miss(edit sitting)
   sitting.resize((70, 20))
   sitting.wait(1)
   sitting.press("ps")
@@ -274,7 +305,7 @@ test "whatever is typed while the game can't be seen, it's found as it was left"
   // Leave it at the introduction, after a miss, or at the results.
   ticks_played = each(0, 110, 3000)
   if ticks_played > 0 { sitting.press("\r{"j".repeat(11)}") }
-  for _ in 0..ticks_played { sitting.state.tick() }
+  play.pass_ticks(edit sitting, ticks_played)
   var left = copy sitting.state
   left.pause()
 
@@ -290,28 +321,11 @@ test "whatever is typed while the game can't be seen, it's found as it was left"
   expect sitting.session.has_quit()
 }
 
-// Steers with the keys until the tip reaches a needle, without drawing each tick.
-fn Sitting.attempt(edit self, steering: fn(game.Game) -> hand.Step?) {
-  before = (@state.game.threaded, @state.game.tip.fibers.size)
-  while (@state.game.threaded, @state.game.tip.fibers.size) == before {
-    expect @state.stage == :playing
-    if steering(@state.game) is some(step) {
-      @press(if step is :up { "k" } else { "j" })
-    }
-
-    @state.tick()
-  }
-}
-
 test "the results say when the tip is too frayed, and count the thread that's left" {
   var sitting = Sitting.playing()
-  for _ in 0..5 {
-    sitting.attempt(players.steering_away)
-    sitting.press("s")
-  }
-
-  for _ in 0..11 { sitting.attempt(players.expert_steering) }
-  for _ in 0..3 { sitting.attempt(players.steering_away) }
+  for _ in 0..5 { play.miss_and_snip(edit sitting) }
+  for _ in 0..11 { play.to_needle(edit sitting, players.expert_steering) }
+  for _ in 0..3 { play.miss(edit sitting) }
   expect sitting.shows([
     "Too frayed to fit",
     "The week ended on Monday.",
@@ -390,7 +404,7 @@ test "any keys at any size leave a screen that can be drawn and quit" (steps: [(
   var sitting = Sitting.playing()
   for (key, ticks) in steps {
     sitting.press(keys[key % keys.size])
-    for _ in 0..ticks { sitting.state.tick() }
+    play.pass_ticks(edit sitting, ticks)
     if key >= 240 { sitting.session.resize((ticks, key - 240 + ticks % 20)) }
   }
 
@@ -406,14 +420,11 @@ const thursday_aims = [52, 30, 46, 9, 46, 30, 64, 28, 36, 11, 40, 36]
 const friday_aims = [36, 55, 20, 36, 12, 54, 38, 27, 42, 18, 52]
 const hurried_friday_aims = [19, 46, 10, 42, 22, 62, 40, 27, 46, 26, 51, 30]
 
-// Returns how many ticks have passed since the morning began.
-fn Sitting.elapsed(self) -> Int { 25 * @state.game.morning.seconds - @state.game.ticks_left }
-
 // Steers to this aim with the keys, and waits until the tip reaches a needle.
 fn Sitting.attempt_at(edit self, aim: Int) {
   dots = aim - @state.game.hand.aim
   @press((if dots < 0 { "i" } else { "m" }).repeat(dots.abs()))
-  @attempt(players.no_steering)
+  play.to_needle(edit self, players.no_steering)
 }
 
 fn Sitting.thread(edit self, aims: [Int]) {
@@ -424,16 +435,14 @@ fn Sitting.thread(edit self, aims: [Int]) {
   }
 }
 
-fn Sitting.wait_for_card(edit self) {
-  while @state.stage is :playing { @state.tick() }
-}
+fn Sitting.wait_for_card(edit self) { play.to_end(edit self, players.no_steering) }
 
 fn Sitting.top_line(edit self) -> Text { @screen().lines()[0].words().list().join(" ") }
 
 test "Monday's twelve bring up a card where only Enter and Q work, and Enter begins Tuesday" {
   var sitting = Sitting.playing()
   sitting.thread(monday_aims)
-  expect sitting.elapsed() == 1464
+  expect elapsed(sitting) == 1464
   sitting.wait(24)
   expect sitting.shows([
     "Monday's work is done",
@@ -453,7 +462,7 @@ test "Monday's twelve bring up a card where only Enter and Q work, and Enter beg
   expect sitting.top_line() == "Tuesday Needles ││││││││││││ 0/12 Shop opens in 1:30 Score 1290"
   expect sitting.shows(["Eye 24"]) and not sitting.shows(["Through!"])
   sitting.wait(1)
-  expect sitting.state.game.gap == 99 and sitting.elapsed() == 1
+  expect sitting.state.game.gap == 99 and elapsed(sitting) == 1
 }
 
 test "Q quits between mornings" {
@@ -489,9 +498,9 @@ fn Sitting.on_friday() -> Sitting {
 test "the results add up, and Enter and Y start a new week but keep the best score" {
   var sitting = Sitting.on_friday()
   sitting.thread(friday_aims)
-  expect sitting.elapsed() == 1340
+  expect elapsed(sitting) == 1340
   sitting.wait_for_card()
-  expect sitting.elapsed() == 1375 and sitting.shows([
+  expect elapsed(sitting) == 1375 and sitting.shows([
     "the shop is open",
     "The week ended on Friday.",
     "59 of 60 needles         5900",
@@ -503,7 +512,7 @@ test "the results add up, and Enter and Y start a new week but keep the best sco
   expect sitting.top_line() == "Monday Needles ││││││││││││ 0/12 Shop opens in 2:00 Score 90"
 
   sitting.press("j".repeat(11))
-  for _ in 0..3000 { sitting.state.tick() }
+  play.pass_ticks(edit sitting, 3000)
   expect sitting.shows(["the shop is open", "0:00", " 0 of 60", "Best this sitting        5990"])
 }
 
@@ -512,11 +521,11 @@ test "a hurry before each of Friday's needles wins the week" {
   for index, aim in hurried_friday_aims {
     sitting.press("\x1b[C")
     sitting.thread([aim])
-    expect sitting.elapsed() == 66 + 74 * index
+    expect elapsed(sitting) == 66 + 74 * index
   }
 
   sitting.wait(24)
-  expect sitting.elapsed() == 880 and sitting.shows([
+  expect elapsed(sitting) == 880 and sitting.shows([
     "All sixty!",
     "The week ended on Friday.",
     "60 of 60 needles         6000",
@@ -544,7 +553,7 @@ fn Sitting.after_a_frayed_monday() -> Sitting {
 
 test "the thread's length and its extra fibers carry over to the next morning" {
   var sitting = Sitting.after_a_frayed_monday()
-  expect sitting.elapsed() == 1740
+  expect elapsed(sitting) == 1740
   sitting.wait_for_card()
   expect sitting.shows(["75 cm of thread left"])
   sitting.press("\r")
@@ -570,7 +579,7 @@ test "thread that was snipped on Monday is missed on Tuesday" {
   expect sitting.shows(["Tuesday  Needles", "15 cm"])
   sitting.thread(tuesday_aims[..11])
   for _ in 0..3 { sitting.attempt_at(68) }
-  expect sitting.elapsed() == 1716 and sitting.shows([
+  expect elapsed(sitting) == 1716 and sitting.shows([
     "Too frayed to fit",
     "9 fibers",
     "The week ended on Tuesday.",
@@ -610,7 +619,7 @@ test "R starts a lost morning over, and the week goes on from there" {
   expect sitting.top_line() == "Tuesday Needles ││││││││││││ 0/12 Shop opens in 1:30 Score 1290"
   expect sitting.shows(["6 fibers, 6 wide"])
   sitting.thread(tuesday_aims)
-  expect sitting.elapsed() == 1464
+  expect elapsed(sitting) == 1464
   sitting.wait_for_card()
   expect sitting.shows(["Score so far             2490", "Press Enter to begin Wednesday"])
 }
@@ -643,7 +652,7 @@ test "a second try at Friday can win the week, and then R does nothing" {
     sitting.thread([aim])
   }
 
-  expect sitting.elapsed() == 880
+  expect elapsed(sitting) == 880
   sitting.wait_for_card()
   expect sitting.shows([
     "60 of 60 needles",
@@ -673,7 +682,7 @@ test "a morning that ended with the tip too frayed can be tried again" {
   sitting.begin_next_morning()
   sitting.thread(tuesday_aims[..11])
   sitting.lose()
-  expect sitting.elapsed() == 1716
+  expect elapsed(sitting) == 1716
   expect sitting.shows(["Too frayed to fit", "Score                    2315"])
   expect sitting.shows(["Press R to try Tuesday again"])
 
@@ -697,7 +706,7 @@ test "thread that was snipped in a lost try stays spent, and the fresh tip goes 
 test "no breath, twist, hurry or message is left from a lost try" {
   var sitting = Sitting.playing()
   sitting.press("j".repeat(16))
-  for _ in 0..2999 { sitting.state.tick() }
+  play.pass_ticks(edit sitting, 2999)
   sitting.press(" t\x1b[C")
   sitting.wait(1)
   lost = copy sitting.state.game
@@ -713,12 +722,12 @@ test "no breath, twist, hurry or message is left from a lost try" {
       trying.steer(if aim < trying.hand.aim { :nudge_up } else { :nudge_down })
     }
 
-    is_threaded = players.attempt(edit trying, players.no_steering) == :threaded
+    is_threaded = play.attempt(edit trying, players.no_steering) == :threaded
     expect is_threaded == (23 <= aim <= 45) and trying.ticks_left == 3000 - 100
   }
 
   sitting.wait(1)
-  expect sitting.elapsed() == 1 and sitting.state.game.gap == 99
+  expect elapsed(sitting) == 1 and sitting.state.game.gap == 99
 }
 
 test "R and Y do nothing at the introduction, in play, in a pause or between mornings" {
@@ -869,14 +878,14 @@ test "a tip that won't fit the next eye is warned of at once, over any older mes
   for _ in 0..2 { sitting.attempt_at(68) }
   sitting.press("i".repeat(68 - 23))
   for tick in [230, 340] {
-    sitting.wait(tick - sitting.elapsed())
+    sitting.wait(tick - elapsed(sitting))
     sitting.press(" ")
   }
 
   sitting.wait(11)
   expect sitting.message() == "You're still catching your breath."
   sitting.wait(1)
-  expect sitting.elapsed() == 352 and sitting.shows([" 1/12", "8 fibers, 27 wide"])
+  expect elapsed(sitting) == 352 and sitting.shows([" 1/12", "8 fibers, 27 wide"])
   expect sitting.message() == twist_warning
   sitting.press("t")
   expect sitting.message() == "You roll the tip between your fingers."
@@ -892,7 +901,7 @@ test "a tip that's just as wide as the next eye gets no warning" {
 
   expect sitting.shows(["16 wide   Eye 16"])
   sitting.thread([24])
-  expect sitting.elapsed() == 1094 and sitting.message() == twist_warning
+  expect elapsed(sitting) == 1094 and sitting.message() == twist_warning
 }
 
 test "a tip with too many fibers for the next eye is told at once that it needs a snip" {
@@ -903,7 +912,7 @@ test "a tip with too many fibers for the next eye is told at once that it needs 
   sitting.thread([20, 50, 36, 54, 19, 29, 52, 30, 54, 26])
   expect sitting.message() == "Through!"
   sitting.thread([46])
-  expect sitting.elapsed() == 1790
+  expect elapsed(sitting) == 1790
   expect sitting.message() == "There are too many fibers for this eye. Only a snip will do."
 }
 
