@@ -1,80 +1,10 @@
-import ./hand
-import ./play { Playable, elapsed }
+import ./play { elapsed }
 import ./players
-
-// A Session runs the view with no terminal.
-type Sitting { state: App, session: ui.Session }
-
-fn Sitting.new() -> Sitting {
-  var sitting = Sitting { state: App.new(), session: ui.Session.new((80, 24)) }
-  _ = sitting.screen()
-  sitting
+import ./sitting {
+  Sitting, friday_aims, game_keys, hurried_friday_aims, monday_aims, thursday_aims, tuesday_aims,
+  wednesday_aims,
 }
-
-fn Sitting.playing() -> Sitting {
-  var sitting = Sitting.new()
-  sitting.press("\r")
-  sitting
-}
-
-fn Sitting.frame(edit self) -> Frame {
-  edit state = @state
-  @session.render((edit provider) => with ui.View = edit provider { show(edit state, :caught_up) })
-}
-
-fn Sitting.screen(edit self) -> Text { @frame().text() }
-
-fn Sitting.shows(edit self, parts: [Str]) -> Bool {
-  screen = @screen()
-  parts.all(part => screen.contains(part))
-}
-
-fn Sitting.press(edit self, keys: Str) {
-  @session.send_keys(keys)
-  _ = @screen()
-}
-
-fn Sitting.resize(edit self, size: (Int, Int)) {
-  @session.resize(size)
-  _ = @screen()
-}
-
-fn Sitting.wait(edit self, ticks: Size) {
-  for _ in 0..ticks {
-    @session.advance(40ms)
-    _ = @screen()
-  }
-}
-
-// The tests' own list of keys, which is kept apart from the view's.
-table key_for(move: app.Move) -> Str {
-  :steer(:up)         => "k"
-  :steer(:down)       => "j"
-  :steer(:nudge_up)   => "i"
-  :steer(:nudge_down) => "m"
-  :hurry              => "l"
-  :hold_breath        => " "
-  :twist              => "t"
-  :snip               => "s"
-}
-
-Sitting is Playable {
-  fn now(self) -> read game.Game { @state.game }
-
-  fn is_in_play(self) -> Bool { @state.stage is :playing }
-
-  fn make(edit self, move: app.Move) { @press(key_for(move)) }
-
-  // Unlike `wait`, this leaves out the timer and the drawing, so it's quick.
-  fn pass_tick(edit self) { @state.tick() }
-}
-
-test "a test player's steps press the keys that take those steps" {
-  (step, aim) = each((hand.Step.up, 34), (:down, 38), (:nudge_up, 35), (:nudge_down, 37))
-  var sitting = Sitting.playing()
-  play.steer(edit sitting, _ => step)
-  expect sitting.state.game.hand.aim == aim
-}
+import ./week { Morning }
 
 test "the arrows steer, and so do K and J" {
   var sitting = Sitting.playing()
@@ -82,20 +12,6 @@ test "the arrows steer, and so do K and J" {
   expect sitting.state.game.hand.aim == 30
   sitting.press("\x1b[BJ")
   expect sitting.state.game.hand.aim == 34
-}
-
-// Returns the heights of the dots in a column of the view that has only the dotted line.
-fn Sitting.dotted_line(edit self) -> List<Int> {
-  screen = @screen()
-  var heights = List<Int>()
-  for row, line in screen.lines()[1..19] {
-    char = line.char_list()[60]
-    for down, bit in [1, 2, 4, 64] {
-      if char != ' ' and (Int(char) & bit) != 0 { heights.push(4 * row + down) }
-    }
-  }
-
-  heights
 }
 
 test "I and M nudge by one dot, and the arrows go on by two from there" {
@@ -139,7 +55,7 @@ test "the right arrow and L hurry the thread, and a pause only holds it" {
 
 test "after a miss, T twists and S snips" {
   var sitting = Sitting.playing()
-  sitting.press("j".repeat(11))
+  sitting.aim_at(58)
   sitting.wait(100)
   expect sitting.shows(["6 fibers hit the rim", "7 fibers, 16 wide", "0/12"])
   sitting.press("t")
@@ -178,7 +94,7 @@ test "the gauge follows a breath, and Space only complains once it has run out" 
 
 test "the advice says whether a twist will be enough" {
   var sitting = Sitting.playing()
-  sitting.press("j".repeat(11))
+  sitting.aim_at(58)
   while sitting.state.game.tip.width() <= 28 { sitting.wait(1) }
   sitting.wait(51)
   expect sitting.shows(["The tip is wider than this eye. Twist it!"])
@@ -205,16 +121,14 @@ test "the introduction and the foot of the screen give the keys, and fit in 80 b
 }
 
 test "the introduction explains the week and the two lines, and stays within the view" {
-  var sitting = Sitting.new(), bare = Frame.new((80, 24))
+  var sitting = Sitting.new()
   expect sitting.shows([
     "each morning, Monday to Friday, on one spool.",
     "The dotted line shows your aim, and a tremor swings the tip around it.",
     "The upright chalk line is one repeat of that tremor before the needle.",
   ])
 
-  gauges.draw(edit bare, sitting.state)
-  (shown, expected) = (sitting.frame().runs(), bare.runs())
-  expect shown[0] == expected[0] and shown[19..] == expected[19..]
+  sitting.expect_gauges_untouched()
 }
 
 test "nothing happens until Enter is pressed" {
@@ -251,7 +165,7 @@ test "a nudge or a hurry does nothing at the introduction, a pause, the results 
 
 test "while the thread backs off or waits for a twist, a nudge moves the aim and nothing else" {
   var sitting = Sitting.playing()
-  sitting.press("j".repeat(11))
+  sitting.aim_at(58)
   sitting.wait(105)
   is_twisted = each(false, true)
   if is_twisted { sitting.press("t") }
@@ -296,10 +210,6 @@ test "no thread is snipped in a terminal that's too small" {
 test "whatever is typed while the game can't be seen, it's found as it was left" (
   steps: List<(u8, Bool)>,
 ) {
-  keys = [
-    "\r", "k", "j", "i", "m", "l", " ", "t", "s", "p", "r", "y", "\x1b", "\x1b[A", "\x1b[B",
-    "\x1b[C",
-  ]
   var sitting = Sitting.new()
 
   // Leave it at the introduction, after a miss, or at the results.
@@ -311,7 +221,7 @@ test "whatever is typed while the game can't be seen, it's found as it was left"
 
   sitting.resize(each((79, 24), (80, 23)))
   for (key, waits) in steps {
-    sitting.press(keys[key % keys.size])
+    sitting.press(game_keys[key % game_keys.size])
     if waits { sitting.wait(1) }
   }
 
@@ -360,10 +270,7 @@ test "a tip that swings out of view stays off the lines around it, and hits meta
   for tick in 1..=150 {
     sitting.wait(1)
     if not (-3 < sitting.state.game.hand.height() < 75) { ticks_out_of_view += 1 }
-    var bare = Frame.new((80, 24))
-    gauges.draw(edit bare, sitting.state)
-    (shown, expected) = (sitting.frame().runs(), bare.runs())
-    expect shown[0] == expected[0] and shown[19..] == expected[19..]
+    sitting.expect_gauges_untouched()
     if tick == 100 {
       expect sitting.shows(["6 fibers hit the rim", "7 fibers, 16 wide"])
     }
@@ -400,7 +307,7 @@ test "capitals do what small letters do, and Esc pauses" {
 }
 
 test "any keys at any size leave a screen that can be drawn and quit" (steps: [(u8, u8); 40]) {
-  keys = ["\r", "k", "j", "i", "m", "l", " ", "t", "s", "p", "r", "y", "x"]
+  keys = game_keys[..] + ["x"]  // The game has no use for X.
   var sitting = Sitting.playing()
   for (key, ticks) in steps {
     sitting.press(keys[key % keys.size])
@@ -411,33 +318,6 @@ test "any keys at any size leave a screen that can be drawn and quit" (steps: [(
   sitting.press("q")
   expect sitting.session.has_quit()
 }
-
-// Aims that thread each morning's needles with a fresh tip. The first Friday runs out of time.
-const monday_aims = [34, 49, 30, 40, 12, 36, 56, 37, 40, 16, 42, 24]
-const tuesday_aims = [36, 17, 44, 34, 62, 36, 16, 29, 56, 36, 50, 28]
-const wednesday_aims = [22, 42, 30, 61, 24, 34, 44, 20, 44, 23, 44, 48]
-const thursday_aims = [52, 30, 46, 9, 46, 30, 64, 28, 36, 11, 40, 36]
-const friday_aims = [36, 55, 20, 36, 12, 54, 38, 27, 42, 18, 52]
-const hurried_friday_aims = [19, 46, 10, 42, 22, 62, 40, 27, 46, 26, 51, 30]
-
-// Steers to this aim with the keys, and waits until the tip reaches a needle.
-fn Sitting.attempt_at(edit self, aim: Int) {
-  dots = aim - @state.game.hand.aim
-  @press((if dots < 0 { "i" } else { "m" }).repeat(dots.abs()))
-  play.to_needle(edit self, players.no_steering)
-}
-
-fn Sitting.thread(edit self, aims: [Int]) {
-  for aim in aims {
-    before = @state.game.threaded
-    @attempt_at(aim)
-    expect @state.game.threaded == before + 1
-  }
-}
-
-fn Sitting.wait_for_card(edit self) { play.to_end(edit self, players.no_steering) }
-
-fn Sitting.top_line(edit self) -> Text { @screen().lines()[0].words().list().join(" ") }
 
 test "Monday's twelve bring up a card where only Enter and Q work, and Enter begins Tuesday" {
   var sitting = Sitting.playing()
@@ -473,7 +353,7 @@ test "Q quits between mornings" {
   expect sitting.session.has_quit()
 }
 
-fn Sitting.on_friday() -> Sitting {
+test "each night's card gives the score and the time that the next morning begins with" {
   var sitting = Sitting.playing()
   for (aims, score, next, time) in [
     (monday_aims, 1290, "Tuesday", "1:30"),
@@ -491,12 +371,10 @@ fn Sitting.on_friday() -> Sitting {
     expect sitting.top_line()
       == "{next} Needles ││││││││││││ 0/12 Shop opens in {time} Score {score}"
   }
-
-  sitting
 }
 
 test "the results add up, and Enter and Y start a new week but keep the best score" {
-  var sitting = Sitting.on_friday()
+  var sitting = Sitting.on(:friday)
   sitting.thread(friday_aims)
   expect elapsed(sitting) == 1340
   sitting.wait_for_card()
@@ -511,13 +389,12 @@ test "the results add up, and Enter and Y start a new week but keep the best sco
   expect sitting.state.game == game.Game.new()
   expect sitting.top_line() == "Monday Needles ││││││││││││ 0/12 Shop opens in 2:00 Score 90"
 
-  sitting.press("j".repeat(11))
-  play.pass_ticks(edit sitting, 3000)
+  sitting.lose()
   expect sitting.shows(["the shop is open", "0:00", " 0 of 60", "Best this sitting        5990"])
 }
 
 test "a hurry before each of Friday's needles wins the week" {
-  var sitting = Sitting.on_friday()
+  var sitting = Sitting.on(:friday)
   for index, aim in hurried_friday_aims {
     sitting.press("\x1b[C")
     sitting.thread([aim])
@@ -540,17 +417,6 @@ test "a hurry before each of Friday's needles wins the week" {
   expect sitting.screen() == Sitting.playing().screen()
 }
 
-// Finishes Monday with 75 cm, and a tip that has one extra fiber.
-fn Sitting.after_a_frayed_monday() -> Sitting {
-  var sitting = Sitting.playing()
-  sitting.attempt_at(4)
-  sitting.press("s")
-  sitting.attempt_at(16)
-  sitting.press("ttt")
-  sitting.thread([20, 34, 28, 50, 31, 34, 46, 24, 38, 30, 51, 30])
-  sitting
-}
-
 test "the thread's length and its extra fibers carry over to the next morning" {
   var sitting = Sitting.after_a_frayed_monday()
   expect elapsed(sitting) == 1740
@@ -560,25 +426,12 @@ test "the thread's length and its extra fibers carry over to the next morning" {
   expect sitting.shows(["Tuesday  Needles", "75 cm", "7 fibers, 7 wide", "Score 1275"])
 }
 
-// Finishes Monday with a fresh tip, and no snip left.
-fn Sitting.after_a_wasteful_monday() -> Sitting {
-  var sitting = Sitting.playing()
-  for _ in 0..5 {
-    sitting.attempt_at(4)
-    sitting.press("s")
-  }
-
-  sitting.thread([32, 39, 19, 44, 22, 46, 54, 26, 36, 14, 50, 34])
-  sitting
-}
-
 test "thread that was snipped on Monday is missed on Tuesday" {
   var sitting = Sitting.after_a_wasteful_monday()
-  sitting.wait_for_card()
-  sitting.press("\r")
+  sitting.begin_next_morning()
   expect sitting.shows(["Tuesday  Needles", "15 cm"])
   sitting.thread(tuesday_aims[..11])
-  for _ in 0..3 { sitting.attempt_at(68) }
+  sitting.lose()
   expect elapsed(sitting) == 1716 and sitting.shows([
     "Too frayed to fit",
     "9 fibers",
@@ -588,30 +441,8 @@ test "thread that was snipped on Monday is missed on Tuesday" {
   ])
 }
 
-fn Sitting.begin_next_morning(edit self) {
-  @wait_for_card()
-  expect @state.stage == :overnight
-  @press("\r")
-}
-
-// Aims at 68, where every needle is missed, until the results come.
-fn Sitting.lose(edit self) {
-  @press("j".repeat(32))
-  @wait_for_card()
-}
-
-// Threads Monday and three of Tuesday's needles, and then lets the shop open.
-fn Sitting.lost_on_tuesday() -> Sitting {
-  var sitting = Sitting.playing()
-  sitting.thread(monday_aims)
-  sitting.begin_next_morning()
-  sitting.thread(tuesday_aims[..3])
-  sitting.lose()
-  sitting
-}
-
 test "R starts a lost morning over, and the week goes on from there" {
-  var sitting = Sitting.lost_on_tuesday()
+  var sitting = Sitting.lost_on_tuesday(threaded: 3)
   expect sitting.shows(["15 of 60 needles", "Score                    1590"])
   expect sitting.shows(["Press R to try Tuesday again"])
 
@@ -625,7 +456,7 @@ test "R starts a lost morning over, and the week goes on from there" {
 }
 
 test "a lost try's needles no longer count, but its score is still the best" {
-  var sitting = Sitting.lost_on_tuesday()
+  var sitting = Sitting.lost_on_tuesday(threaded: 3)
   sitting.press("r")
   sitting.lose()
   expect sitting.shows([
@@ -640,7 +471,7 @@ test "a lost try's needles no longer count, but its score is still the best" {
 }
 
 test "a second try at Friday can win the week, and then R does nothing" {
-  var sitting = Sitting.on_friday()
+  var sitting = Sitting.on(:friday)
   sitting.thread(friday_aims)
   sitting.wait_for_card()
   expect sitting.shows(["the shop is open", "Score                    5990"])
@@ -705,7 +536,7 @@ test "thread that was snipped in a lost try stays spent, and the fresh tip goes 
 
 test "no breath, twist, hurry or message is left from a lost try" {
   var sitting = Sitting.playing()
-  sitting.press("j".repeat(16))
+  sitting.aim_at(68)
   play.pass_ticks(edit sitting, 2999)
   sitting.press(" t\x1b[C")
   sitting.wait(1)
@@ -750,7 +581,7 @@ test "R and Y do nothing at the introduction, in play, in a pause or between mor
 }
 
 test "R does nothing while the terminal is too small, and works once it's enlarged" {
-  var sitting = Sitting.lost_on_tuesday()
+  var sitting = Sitting.lost_on_tuesday(threaded: 3)
   before = copy sitting.state
   sitting.resize((79, 24))
   sitting.press("r")
@@ -761,20 +592,19 @@ test "R does nothing while the terminal is too small, and works once it's enlarg
 }
 
 test "each lost morning is offered by name, on a line of its own, and the card stays in the view" {
-  (earlier, name) =
-    each((0, "Monday"), (1, "Tuesday"), (2, "Wednesday"), (3, "Thursday"), (4, "Friday"))
+  (morning, name) = each(
+    (Morning.monday, "Monday"),
+    (:tuesday, "Tuesday"),
+    (:wednesday, "Wednesday"),
+    (:thursday, "Thursday"),
+    (:friday, "Friday"),
+  )
 
-  var sitting = Sitting.playing(), bare = Frame.new((80, 24))
-  for aims in [monday_aims, tuesday_aims, wednesday_aims, thursday_aims][..earlier] {
-    sitting.thread(aims)
-    sitting.begin_next_morning()
-  }
-
+  var sitting = Sitting.on(morning)
   first = sitting.screen()
   sitting.lose()
-  gauges.draw(edit bare, sitting.state)
-  (shown, expected) = (sitting.frame().runs(), bare.runs())
-  expect shown[0] == expected[0] and shown[19..] == expected[19..]
+  sitting.expect_gauges_untouched()
+  shown = sitting.frame().runs()
   expect shown[14].any(run => run.text == "Press R to try {name} again, with 90 cm of thread")
   expect shown[15].any(run => run.text == "Press Enter for a new week, or Q to quit")
 
@@ -783,7 +613,7 @@ test "each lost morning is offered by name, on a line of its own, and the card s
 }
 
 test "Q quits at the results of a lost week, with or without the question" {
-  var sitting = Sitting.lost_on_tuesday()
+  var sitting = Sitting.lost_on_tuesday(threaded: 3)
   sitting.press(each("q", "\rq"))
   expect sitting.session.has_quit()
 }
@@ -806,17 +636,8 @@ test "the offer of a lost Monday gives the length that R keeps, and one Enter gi
 const usual_prompt = "Press Enter for a new week, or Q to quit"
 const question = "Press Y to give up this week, or Q to quit"
 
-// Threads Monday, and none of Tuesday's needles.
-fn Sitting.after_a_wasted_tuesday() -> Sitting {
-  var sitting = Sitting.playing()
-  sitting.thread(monday_aims)
-  sitting.begin_next_morning()
-  sitting.lose()
-  sitting
-}
-
 test "after a lost Tuesday, Enter only asks, and Y begins the new week" {
-  var sitting = Sitting.after_a_wasted_tuesday()
+  var sitting = Sitting.lost_on_tuesday(threaded: 0)
   expect sitting.shows([
     "Score                    1290",
     "Press R to try Tuesday again, with 90 cm of thread",
@@ -838,7 +659,7 @@ test "after a lost Tuesday, Enter only asks, and Y begins the new week" {
 }
 
 test "the question outlasts other keys, time and a small terminal, but not another try" {
-  var sitting = Sitting.after_a_wasted_tuesday()
+  var sitting = Sitting.lost_on_tuesday(threaded: 0)
   sitting.press("\rkjiml tspn\x1b")
   sitting.wait(60)
   sitting.resize((79, 24))
@@ -861,17 +682,15 @@ test "the question outlasts other keys, time and a small terminal, but not anoth
 }
 
 test "no one key throws away a finished morning, however often it's pressed" {
-  lost = Sitting.after_a_wasted_tuesday().state
+  lost = Sitting.lost_on_tuesday(threaded: 0).state
   for byte in 0..128 {
-    var sitting = Sitting { state: lost, session: ui.Session.new((80, 24)) }
+    var sitting = Sitting.new(lost)
     for _ in 0..3 { sitting.press("{Char(u8(byte))}") }
     expect sitting.state.game.morning == :tuesday
   }
 }
 
 const twist_warning = "The tip is wider than this eye. Twist it!"
-
-fn Sitting.message(edit self) -> Text { @screen().lines()[19].trim() }
 
 test "a tip that won't fit the next eye is warned of at once, over any older message" {
   var sitting = Sitting.playing()
