@@ -17,7 +17,7 @@ data Options is cli.Cli {}
 const time_to_stop = 5s
 
 // Takes over the terminal, runs the view until it ends, and then puts the terminal back.
-fn run_on_screen(edit app: App) -> ui.Ending {
+pub fn run_on_screen(edit app: App) -> ui.Ending {
   // With Alt in use, an Esc would swallow a key that's pressed just after it.
   options = ui.Options { uses_mouse: false, uses_alt: false }
   (ending, received) = terminal.full_screen(time_to_stop, screen => with ScreenIo = screen.io() {
@@ -33,7 +33,7 @@ fn run_on_screen(edit app: App) -> ui.Ending {
   ending
 }
 
-fn main() -> u8 {
+pub fn main() -> u8 {
   _ = cli.read<Options>("needles_eye") catch e { return cli.report(e) }
   var app = App.new()
   ending = run_on_screen(edit app) catch e {
