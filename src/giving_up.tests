@@ -26,6 +26,19 @@ test "after a lost Tuesday, Enter only asks, and Y begins the new week" {
   expect sitting.shows(["Best this sitting        1290", usual_prompt])
 }
 
+test "Enter only asks after the tip was too frayed too, and Y brings a new spool and tip" {
+  var sitting = Sitting.frayed_on_tuesday()
+  expect sitting.shows(["Too frayed to fit", "Score                    2315"])
+
+  sitting.press("\r")
+  shown = sitting.frame().runs()
+  expect shown[14].any(run => run.text == "Press R to try Tuesday again, with 15 cm of thread")
+  expect shown[15].any(run => run.text == question)
+
+  sitting.press("y")
+  expect sitting.shows(["Monday  Needles", "90 cm", "6 fibers, 6 wide"])
+}
+
 test "the question outlasts other keys, time and a small terminal, but not another try" {
   var sitting = Sitting.lost_on_tuesday(threaded: 0)
   sitting.press("\rkjiml tspn\x1b")

@@ -14,6 +14,31 @@ test "a key that does nothing says why, for two seconds" {
   expect not sitting.shows([reason])
 }
 
+test "a pause hides a message, and doesn't use up its two seconds" {
+  var sitting = Sitting.playing()
+  sitting.press("t")
+  sitting.wait(25)
+  sitting.press("p")
+  for _ in 0..125 {
+    expect sitting.message() == ""
+    sitting.wait(1)
+  }
+
+  sitting.press("p")
+  for tick in 25..=51 {
+    expect elapsed(sitting) == tick
+    expect (sitting.message() == "The tip is as tight as twisting can make it.") == (tick <= 50)
+    sitting.wait(1)
+  }
+}
+
+test "a miss by one fiber is told in the singular" {
+  var sitting = Sitting.playing()
+  sitting.attempt_at(22)
+  expect elapsed(sitting) == 100 and sitting.shows(["7 fibers, 12 wide"])
+  expect sitting.message() == "1 fiber hit the rim and splayed. Twist or snip to narrow the tip."
+}
+
 test "the gauge follows a breath, and Space only complains once it has run out" {
   var sitting = Sitting.playing()
   expect sitting.shows(["ready"])
@@ -22,6 +47,27 @@ test "the gauge follows a breath, and Space only complains once it has run out" 
   sitting.wait(25)
   sitting.press(" ")
   expect sitting.shows(["panting", "catching your breath"])
+}
+
+test "a needle is cheered for two seconds, and then the two pieces of advice take turns" {
+  var sitting = Sitting.playing()
+  for (aim, first, last, advice) in [
+    (34, 100, 150, "A breath only lasts a second, so hold it just before the eye."),
+    (
+      49,
+      224,
+      274,
+      "The tip will swing at the eye as at the chalk line, barring a twist or breath.",
+    ),
+  ] {
+    sitting.thread([aim])
+    for tick in first..=last {
+      expect elapsed(sitting) == tick and sitting.message() == "Through!"
+      sitting.wait(1)
+    }
+
+    expect sitting.message() == advice
+  }
 }
 
 test "the advice says whether a twist will be enough" {

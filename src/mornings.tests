@@ -33,6 +33,20 @@ test "Monday's twelve bring up a card where only Enter and Q work, and Enter beg
   expect sitting.state.game.gap == 99 and elapsed(sitting) == 1
 }
 
+test "a pause holds the thread as it's pulled through the twelfth needle" {
+  var sitting = Sitting.playing()
+  sitting.thread(monday_aims)
+  sitting.press("p")
+  sitting.wait(125)
+  expect sitting.shows(["Paused", "12/12", "1:02"])
+
+  sitting.press("\r")
+  sitting.wait(23)
+  expect sitting.state.stage == :playing
+  sitting.wait(1)
+  expect sitting.shows(["Monday's work is done", "1:02"])
+}
+
 test "Q quits between mornings" {
   var sitting = Sitting.playing()
   sitting.thread(monday_aims)

@@ -55,10 +55,7 @@ test "R starts a lost morning over, and the week goes on from there" {
 }
 
 test "a morning that ended with the tip too frayed can be tried again" {
-  var sitting = Sitting.after_a_wasteful_monday()
-  sitting.begin_next_morning()
-  sitting.thread(tuesday_aims[..11])
-  sitting.lose()
+  var sitting = Sitting.frayed_on_tuesday()
   expect elapsed(sitting) == 1716
   expect sitting.shows(["Too frayed to fit", "Score                    2315"])
   expect sitting.shows(["Press R to try Tuesday again"])

@@ -4,7 +4,7 @@ import ./app { App }
 import ./game
 import ./play
 import ./players
-import ./sitting { Sitting, game_keys }
+import ./sitting { Sitting, game_keys, monday_aims }
 import ./main { FrozenTerminal, Lag, SlowTerminal, resize_after, run_on_screen }
 
 with main
@@ -230,6 +230,29 @@ test "a card comes back from Ctrl-Z as it was, and the next key works" {
   Stdin.after(3s, "q")
   expect run_on_screen(edit state) == :quit and times_suspended() == 1
   expect if goes_on { state.stage == :playing } else { state == before }
+}
+
+test "the night's card outlasts Enter in a small terminal and Ctrl-Z, and then Enter works" {
+  run_as_written()
+  var before = Sitting.playing()
+  before.thread(monday_aims)
+  before.wait_for_card()
+
+  (suspensions, goes_on) = each((0, false), (1, false), (1, true))
+  resize_after(1s, 79, 24)
+  Stdin.after(2s, "\r")
+  resize_after(3s, 80, 24)
+  if suspensions > 0 { Stdin.after(4s, ctrl_z) }
+  Stdin.after(5s, if goes_on { "\rq" } else { "q" })
+  var state = copy before.state
+  expect run_on_screen(edit state) == :quit and times_suspended() == suspensions
+
+  var after = Sitting.new(state)
+  if goes_on {
+    expect after.top_line() == "Tuesday Needles ││││││││││││ 0/12 Shop opens in 1:30 Score 1290"
+  } else {
+    expect after.state == before.state and after.screen() == before.screen()
+  }
 }
 
 test "keys that follow Ctrl-Z in a frozen terminal don't end the pause" {

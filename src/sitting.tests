@@ -207,3 +207,12 @@ pub fn Sitting.after_a_wasteful_monday() -> Sitting {
   sitting.thread([32, 39, 19, 44, 22, 46, 54, 26, 36, 14, 50, 34])
   sitting
 }
+
+// After that, threads eleven on Tuesday, and misses the twelfth until the tip is too frayed.
+pub fn Sitting.frayed_on_tuesday() -> Sitting {
+  var sitting = Sitting.after_a_wasteful_monday()
+  sitting.begin_next_morning()
+  sitting.thread(tuesday_aims[..11])
+  for _ in 0..3 { sitting.attempt_at(68) }
+  sitting
+}

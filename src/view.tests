@@ -81,11 +81,14 @@ test "a tip that swings out of view stays off the lines around it, and hits meta
 }
 
 test "in a larger terminal, the same screen is in the middle" {
+  (size, left, top) = each(((81, 25), 0, 0), ((82, 26), 1, 1), ((83, 27), 1, 1), ((120, 40), 20, 8))
   var sitting = Sitting.playing()
-  usual = sitting.screen().lines().map(line => " ".repeat(20) + line)
-  sitting.session.resize((120, 40))
+  usual = sitting.screen().lines().map(line => " ".repeat(left) + line)
+  sitting.session.resize(size)
   larger = sitting.screen()
-  for row, line in usual { expect larger.lines()[8 + row].trim_end() == line.trim_end() }
+  for row, line in usual {
+    expect larger.lines()[top + row].trim_end() == line.trim_end()
+  }
 }
 
 test "any keys at any size leave a screen that can be drawn and quit" (steps: [(u8, u8); 40]) {
