@@ -5,7 +5,7 @@ import ./tip { Side }
 import ./week { Morning }
 
 // What a player sees, read back from the characters and their colors. Positions are in dots.
-type Sight {
+type Seen {
   metal: Set<(Int, Int)> = Set(),
   thread: Set<(Int, Int)> = Set(),
   bent: Set<(Int, Int)> = Set(),
@@ -18,23 +18,23 @@ const all_xs: List<Int> = List.filled_by(2 * columns, x => x)
 // Unicode's numbering of the dots in a braille character, as (across, down).
 const braille_order = [(0, 0), (0, 1), (0, 2), (1, 0), (1, 1), (1, 2), (0, 3), (1, 3)]
 
-fn Sight.of(state: Game) -> Sight {
-  var frame = Frame.new((columns, rows)), sight = Sight {}
+fn Seen.of(state: Game) -> Seen {
+  var frame = Frame.new((columns, rows)), seen = Seen {}
   draw(edit frame, 0, state)
   for row, runs in frame.runs() {
     var column = 0
     for run in runs {
       for char in run.text.chars {
-        if char != ' ' { sight.read_cell(2 * column, 4 * row, char, run.style.color) }
+        if char != ' ' { seen.read_cell(2 * column, 4 * row, char, run.style.color) }
         column += 1
       }
     }
   }
 
-  sight
+  seen
 }
 
-fn Sight.read_cell(edit self, left: Int, top: Int, char: Char, color: Color) {
+fn Seen.read_cell(edit self, left: Int, top: Int, char: Char, color: Color) {
   for bit, (across, down) in braille_order {
     dot = (left + across, top + down)
     if char == '█' or char == (if down < 2 { '▀' } else { '▄' }) { @metal.add(dot) }
@@ -53,7 +53,7 @@ fn rightmost(dots: Set<(Int, Int)>) -> Int {
 }
 
 // Returns where the middle of the rightmost needle is. A needle is eleven cells wide at its eye.
-fn Sight.needle(self) -> Int { rightmost(@metal) - 11 }
+fn Seen.needle(self) -> Int { rightmost(@metal) - 11 }
 
 // Returns the heights of the fibers' ends that are in view, from the top down.
 fn ends_in_view(fibers: [Fiber], axis: Int) -> List<Int> {
@@ -65,10 +65,10 @@ test "every eye is drawn with exactly the opening that the rules use" {
   var state = play.fresh(each(Morning.all))
   for eye in state.morning.eyes {
     while state.gap > run_up { _ = state.tick() }
-    sight = Sight.of(state)
-    expect sight.needle() == 136
+    seen = Seen.of(state)
+    expect seen.needle() == 136
     for x in 134..140 {
-      expect heights_at(sight.metal, x) == all_heights.filter(y => not eye.admits(y))
+      expect heights_at(seen.metal, x) == all_heights.filter(y => not eye.admits(y))
     }
 
     state.hurry()
@@ -85,26 +85,26 @@ test "at a miss, each fiber's end is drawn where the rules have it" (
     result = play.attempt(edit state, now => players.arrow_or_nudge_toward(now.hand.aim, aim))
     if result is not some(:missed(_)) { continue }
 
-    sight = Sight.of(state)
-    expect heights_at(sight.thread, 136) == ends_in_view(state.tip.fibers, state.hand.height())
-    expect heights_at(sight.guides, 136).is_empty()
+    seen = Seen.of(state)
+    expect heights_at(seen.thread, 136) == ends_in_view(state.tip.fibers, state.hand.height())
+    expect heights_at(seen.guides, 136).is_empty()
   }
 }
 
-fn expect_tip_at(sight: Sight, x: Int, state: Game) {
+fn expect_tip_at(seen: Seen, x: Int, state: Game) {
   (fibers, axis) = (state.tip.fibers, state.hand.height())
-  expect heights_at(sight.thread, x) == ends_in_view(fibers, axis)
-  expect rightmost(sight.thread) <= x
+  expect heights_at(seen.thread, x) == ends_in_view(fibers, axis)
+  expect rightmost(seen.thread) <= x
 
   // Each bent fiber stands out by its color, and a tip with none has no such color.
-  expect ends_in_view(fibers.filter(fiber => fiber.bend > 0), axis).all(y => sight.bent.has((x, y)))
-  if not state.tip.has_bent_fibers() { expect sight.bent.is_empty() }
+  expect ends_in_view(fibers.filter(fiber => fiber.bend > 0), axis).all(y => seen.bent.has((x, y)))
+  if not state.tip.has_bent_fibers() { expect seen.bent.is_empty() }
 }
 
 // The thread goes through the eye that was threaded last, and never across its metal.
-fn expect_thread_in_last_eye(sight: Sight, state: Game) {
+fn expect_thread_in_last_eye(seen: Seen, state: Game) {
   eye = state.morning.eyes[state.threaded - 1]
-  heights = heights_at(sight.thread, needle_x(state.threaded - 1) - camera(state))
+  heights = heights_at(seen.thread, needle_x(state.threaded - 1) - camera(state))
   expect not heights.is_empty() and heights.all(y => eye.top <= y < eye.bottom)
   if state.gap <= run_up {
     expect heights.all(y => eye.middle() - 3 <= y < eye.middle() + 3)
@@ -114,14 +114,14 @@ fn expect_thread_in_last_eye(sight: Sight, state: Game) {
 // Lets a tick pass, and compares what's drawn with what the rules have.
 fn tick_and_look(edit state: Game) {
   attempt = state.tick()
-  sight = Sight.of(state)
+  seen = Seen.of(state)
   if attempt == :threaded {
-    expect_tip_at(sight, sight.needle(), state)
+    expect_tip_at(seen, seen.needle(), state)
   } else if state.gap <= run_up and state.threaded < 12 {
-    expect_tip_at(sight, sight.needle() - state.gap, state)
+    expect_tip_at(seen, seen.needle() - state.gap, state)
   }
 
-  if state.threaded > 0 { expect_thread_in_last_eye(sight, state) }
+  if state.threaded > 0 { expect_thread_in_last_eye(seen, state) }
 }
 
 test "at every tick of a perfect morning, hurried or not, the picture agrees with the rules" {
@@ -190,14 +190,14 @@ test "so it does whatever keys are pressed" (
 }
 
 // Returns where the chalk line is: the only place where the guides run down the picture.
-fn Sight.chalk_line(self) -> Int {
+fn Seen.chalk_line(self) -> Int {
   [x] = all_xs.filter(x => heights_at(@guides, x).size > 2)
     else panic("there isn't just one chalk line")
   x
 }
 
 // Returns the height of the edge between the dotted line's two rows of dots, near the needle.
-fn Sight.dotted_line(self) -> Int {
+fn Seen.dotted_line(self) -> Int {
   heights = heights_at(@guides, @needle() - 12)
   expect heights.size == 2 and heights[1] == heights[0] + 1
   heights[1]
@@ -210,17 +210,17 @@ test "the dotted line runs ahead of the tip, where a still hand would take the m
   while state.gap > gap { _ = state.tick() }
   for _ in 0..32 { state.steer(:up) }
   for aim in 4..=68 {
-    sight = Sight.of(state)
-    expect state.hand.aim == aim and sight.dotted_line() == aim
-    (tip, needle, chalk_x) = (sight.needle() - gap, sight.needle(), sight.chalk_line())
-    expect_tip_at(sight, tip, state)
+    seen = Seen.of(state)
+    expect state.hand.aim == aim and seen.dotted_line() == aim
+    (tip, needle, chalk_x) = (seen.needle() - gap, seen.needle(), seen.chalk_line())
+    expect_tip_at(seen, tip, state)
     middle_fibers = ends_in_view(state.tip.fibers.filter(fiber => fiber.lane == 0), state.hand.aim)
-    for (x, y) in sight.guides {
+    for (x, y) in seen.guides {
       expect x == chalk_x or (tip < x <= needle and middle_fibers.has(y))
     }
 
     for x in tip + 2..needle - 10 {
-      if x % 4 == 0 and x != chalk_x { expect heights_at(sight.guides, x) == middle_fibers }
+      if x % 4 == 0 and x != chalk_x { expect heights_at(seen.guides, x) == middle_fibers }
     }
 
     state.steer(:nudge_down)
@@ -234,18 +234,18 @@ test "at every aim, the fibers in view are where the rules have them, and a nudg
   for _ in 0..16 { state.steer(:up) }
   play.pass_ticks(edit state, ticks)
 
-  var before = Sight {}
+  var before = Seen {}
   for aim in 4..=68 {
-    sight = Sight.of(state)
-    expect state.hand.aim == aim and sight != before
-    expect_tip_at(sight, 136 - state.gap, state)
-    before = sight
+    seen = Seen.of(state)
+    expect state.hand.aim == aim and seen != before
+    expect_tip_at(seen, 136 - state.gap, state)
+    before = seen
     state.steer(:nudge_down)
   }
 }
 
 // Returns the height of a fresh tip's axis.
-fn Sight.tip_height(self) -> Int { heights_at(@thread, rightmost(@thread))[3] }
+fn Seen.tip_height(self) -> Int { heights_at(@thread, rightmost(@thread))[3] }
 
 test "a player who goes by the guides and the picture alone threads all twelve" {
   (morning, is_hurried) = each(
@@ -259,29 +259,29 @@ test "a player who goes by the guides and the picture alone threads all twelve" 
   for _ in 0..needles.count {
     if is_hurried { state.hurry() }
     while state.gap > run_up { _ = state.tick() }
-    var sight = Sight.of(state)
-    (needle, chalk_x) = (sight.needle(), sight.chalk_line())
+    var seen = Seen.of(state)
+    (needle, chalk_x) = (seen.needle(), seen.chalk_line())
     expect needle - chalk_x == 48
-    while rightmost(sight.thread) < chalk_x {
+    while rightmost(seen.thread) < chalk_x {
       expect state.tick() is none
-      sight = Sight.of(state)
+      seen = Seen.of(state)
     }
 
-    expect rightmost(sight.thread) == chalk_x
+    expect rightmost(seen.thread) == chalk_x
 
     // See how far the tip is off the dotted line, and aim as far off the eye's middle the other
     // way.
-    swing = sight.tip_height() - sight.dotted_line()
-    opening = all_heights.filter(y => not sight.metal.has((needle, y)))
+    swing = seen.tip_height() - seen.dotted_line()
+    opening = all_heights.filter(y => not seen.metal.has((needle, y)))
     target = opening[opening.size / 2] - swing
     for _ in 0..22 {
-      if players.arrow_toward(sight.dotted_line(), target) is some(step) { state.steer(step) }
+      if players.arrow_toward(seen.dotted_line(), target) is some(step) { state.steer(step) }
 
-      sight = Sight.of(state)
+      seen = Seen.of(state)
     }
 
     expect play.attempt(edit state, players.no_steering) == :threaded
-    expect Sight.of(state).tip_height() == sight.dotted_line() + swing
+    expect Seen.of(state).tip_height() == seen.dotted_line() + swing
   }
 
   expect state.outcome() == :all_threaded
