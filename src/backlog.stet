@@ -1,9 +1,11 @@
 // Keeps track of a terminal that's behind. While term_ui waits for a frame to be taken, it reads
 // neither the keys nor the size, and after half a second it lets its timers run without drawing. So
 // the keys are read here meanwhile, and each is kept with whether the game was in sight for it.
+// sight.stet says what follows from that.
 import screen_io { ScreenIo }
 import tasks
-import ./view { Sight }
+import ./sight { Sight }
+import ./view
 
 // While a frame waits, the size is checked at each key and about this often.
 const check_interval = 10ms
@@ -18,19 +20,19 @@ pub shared port Backlog = Pending {
   add_keys,
   has_keys,
   take_keys,
-  hide,
-  sight,
+  lose_sight,
+  sight_at_keys,
+  is_behind,
 }
 
-data Typed { byte: u8, is_hidden: Bool }
+data Typed { byte: u8, sight: Sight }
 
 pub type Pending {
   frames: Size = 0,
   keys: Deque<Typed> = Deque(),
-  // Whether the terminal was too small when its size was last checked.
-  is_too_small: Bool = false,
-  // Whether the game was hidden for the keys that term_ui took last.
-  is_hidden: Bool = false,
+  // These are for the two ends of `keys`: the last check of the size, and the keys last taken.
+  last_checked: Sight = :in_sight,
+  last_taken: Sight = :in_sight,
 }
 
 pub fn Pending.new() -> Pending { Pending {} }
@@ -42,10 +44,13 @@ fn Pending.remove_frame(edit self) { @frames -= 1 }
 // Each spell of being too small begins and ends with a `cancel`. The first has the view see it even
 // if no key is pressed. The second has term_ui deliver a last Esc within it, and not with later
 // keys.
-fn Pending.add_keys(edit self, bytes: [u8], is_too_small: Bool) {
-  if is_too_small != @is_too_small { @keys.push_back(Typed { byte: cancel, is_hidden: true }) }
-  @is_too_small = is_too_small
-  for byte in bytes { @keys.push_back(Typed { byte, is_hidden: is_too_small }) }
+fn Pending.add_keys(edit self, bytes: [u8], sight: Sight) {
+  if sight != @last_checked {
+    @keys.push_back(Typed { byte: cancel, sight: :out_of_sight })
+  }
+
+  @last_checked = sight
+  for byte in bytes { @keys.push_back(Typed { byte, sight }) }
 }
 
 fn Pending.has_keys(self) -> Bool { not @keys.is_empty() }
@@ -54,9 +59,9 @@ fn Pending.has_keys(self) -> Bool { not @keys.is_empty() }
 fn Pending.take_keys(edit self, max_bytes: Size) -> List<u8> {
   require @has_keys()
 
-  @is_hidden = @keys[0].is_hidden
+  @last_taken = @keys[0].sight
   var bytes = List<u8>()
-  while bytes.size < max_bytes and @keys.first() is some(next) and next.is_hidden == @is_hidden {
+  while bytes.size < max_bytes and @keys.first() is some(next) and next.sight == @last_taken {
     bytes.push(next.byte)
     _ = @keys.pop_front()
   }
@@ -64,23 +69,30 @@ fn Pending.take_keys(edit self, max_bytes: Size) -> List<u8> {
   bytes
 }
 
-// Hides the game for every key that has been read and not yet handled, and until there's a new one.
-fn Pending.hide(edit self) {
-  @is_hidden = true
-  for index in 0..@keys.size { @keys[index].is_hidden = true }
+// Puts the game out of sight for every key that has been read and not yet handled, and until
+// there's a new one.
+fn Pending.lose_sight(edit self) {
+  @last_taken = :out_of_sight
+  for index in 0..@keys.size { @keys[index].sight = :out_of_sight }
 }
 
-fn Pending.sight(self) -> Sight {
-  if @is_hidden { :hidden } else if @frames > 0 or @has_keys() { :behind } else { :caught_up }
-}
+fn Pending.sight_at_keys(self) -> Sight { @last_taken }
+
+fn Pending.is_behind(self) -> Bool { @frames > 0 or @has_keys() }
 
 // Waits for keys, and adds them to the backlog. It checks the size even if the wait is cut short.
 fn listen() -> ScreenIo.read {
   outcome = ScreenIo.read(bytes_per_read)
   (columns, rows) = ScreenIo.size()
   bytes: [u8] = if outcome is :bytes(typed) { typed } else { [] }
-  Backlog.add_keys(bytes, is_too_small: not view.fits(columns, rows))
+  Backlog.add_keys(bytes, view.sight_at(columns, rows))
   outcome
+}
+
+// This starts before the frame is sent, and most frames are taken at once. So it sleeps first,
+// which spares those a read and a check of the size. The sleep also tells it when it's canceled.
+fn listen_until_canceled() {
+  while tasks.sleep(1ms) is :woke { _ = tasks.limit_waits(check_interval, listen) }
 }
 
 // Passes everything on to the terminal, and tells the backlog of each frame, key and suspension.
@@ -89,15 +101,11 @@ pub data WatchedScreen {}
 pub WatchedScreen is ScreenIo {
   forward size, palette, is_full_screen, hold, release, write, wait_for_resize
 
+  // A second task listens until the terminal has taken the frame. Canceling it loses no key, since
+  // it adds each to the backlog before it waits again.
   fn draw(self, text: Str) -> ScreenIo.draw {
     Backlog.add_frame()
-    outcome = tasks.cancel_when(
-      () => ScreenIo.draw(text),
-      () => {
-        while tasks.sleep(1ms) is :woke { _ = tasks.limit_waits(check_interval, listen) }
-      },
-    )
-
+    outcome = tasks.cancel_when(() => ScreenIo.draw(text), listen_until_canceled)
     Backlog.remove_frame()
     outcome
   }
@@ -111,9 +119,9 @@ pub WatchedScreen is ScreenIo {
     :bytes(Backlog.take_keys(max_bytes))
   }
 
-  // term_ui calls this at Ctrl-Z. The view pauses a game that's hidden, so it comes back paused.
+  // term_ui calls this at Ctrl-Z. Play pauses when it's out of sight, so it comes back paused.
   fn suspend(self) -> ScreenIo.suspend {
-    Backlog.hide()
+    Backlog.lose_sight()
     ScreenIo.suspend()
   }
 }

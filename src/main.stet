@@ -23,7 +23,7 @@ pub fn run_on_screen(edit app: App) -> ui.Ending {
   (ending, received) = terminal.full_screen(time_to_stop, screen => with ScreenIo = screen.io() {
     with Backlog = Pending.new(), ScreenIo = WatchedScreen {} {
       ui.run(edit app, options, (edit draft, edit provider) => with ui.View = edit provider {
-        view.show(edit draft, Backlog.sight())
+        view.show(edit draft, Backlog.sight_at_keys(), Backlog.is_behind())
       })
     }
   })

@@ -43,7 +43,7 @@ pub fn Sitting.playing() -> Sitting {
 pub fn Sitting.frame(edit self) -> Frame {
   edit state = @state
   @session.render((edit provider) => with ui.View = edit provider {
-    view.show(edit state, :caught_up)
+    view.show(edit state, :in_sight, is_behind: false)
   })
 }
 

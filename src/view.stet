@@ -6,6 +6,7 @@ import ./cards
 import ./game
 import ./gauges
 import ./scene
+import ./sight { Sight }
 
 const tick_time = 1s / game.ticks_per_second
 
@@ -29,48 +30,44 @@ table action_for(key: Key) -> Action? {
   else                        => none
 }
 
-pub fn fits(columns_available: Int, rows_available: Int) -> Bool {
-  columns_available >= columns and rows_available >= rows
+pub fn sight_at(columns_available: Int, rows_available: Int) -> Sight {
+  if columns_available >= columns and rows_available >= rows { :in_sight } else { :out_of_sight }
 }
 
-// What the player can see of the game. Keys can arrive late, so the terminal's present size doesn't
-// always tell.
-pub type Sight =
-  // No frame or key is waiting.
-  | caught_up
-  // Some are, but the terminal was large enough when the latest keys to arrive were pressed.
-  | behind
-  // It was too small when they were pressed, or the program has been suspended since.
-  | hidden
-
-// This runs again after every key or timer, so it changes the state only inside a handler, apart
-// from pausing, which is the same however often it's done.
-pub fn show(edit state: App, sight: Sight) {
+// The update has to come before the drawing, or the frame could miss a pause that has just begun.
+pub fn show(edit state: App, at_keys: Sight, is_behind: Bool) {
   if ui.is_pressed(:char('q')) or ui.is_pressed(:char('Q')) { ui.quit() }
   ui.with_size((columns_available, rows_available) => {
-    is_too_small = not fits(columns_available, rows_available)
-    is_tick_due = state.stage is :playing and ui.every("tick", tick_time)
-    is_hidden = sight is :hidden or (sight is :caught_up and is_too_small)
-    if is_hidden { state.pause() }
-
-    // A key only goes to a handler that the last frame had, so this one is there even while hidden.
-    ui.intercept_keys(event => {
-      :key(key, :plain) = event else return false
-      action = action_for(key) else return false
-      if not is_hidden { state.act(action) }
-      true
-    })
-
-    if is_too_small {
-      ui.text("Please enlarge the terminal to {columns} by {rows}, or press Q to quit.")
-      return
+    now = sight_at(columns_available, rows_available)
+    update(edit state, sight.mode_for(at_keys, is_behind, now))
+    match now {
+      :in_sight => ui.canvas((edit frame) => {
+        (left, top) = ((columns_available - columns) / 2, (rows_available - rows) / 2)
+        frame.put_frame(left, top, screen(state))
+      })
+      :out_of_sight =>
+        ui.text("Please enlarge the terminal to {columns} by {rows}, or press Q to quit.")
     }
-
-    if is_tick_due and sight is :caught_up { state.tick() }
-    ui.canvas((edit frame) => {
-      frame.put_frame((columns_available - columns) / 2, (rows_available - rows) / 2, screen(state))
-    })
   })
+}
+
+// This runs again after every key or timer, so it changes the state only inside a handler, apart
+// from pausing, which is the same however often it's done. The three parts could be in any order,
+// since each key and tick is an event of its own, and a mode that pauses allows neither.
+fn update(edit state: App, mode: sight.Mode) {
+  if mode.play_pauses { state.pause() }
+
+  // A key only goes to a handler that the last frame had, so this one is there in every mode.
+  ui.intercept_keys(event => {
+    :key(key, :plain) = event else return false
+    action = action_for(key) else return false
+    if mode.keys_count { state.act(action) }
+    true
+  })
+
+  // A timer starts over if a frame leaves it out, so this one is kept while the clock is held.
+  is_tick_due = state.stage is :playing and ui.every("tick", tick_time)
+  if is_tick_due and mode.clock_runs { state.tick() }
 }
 
 fn screen(state: App) -> Frame {
