@@ -16,7 +16,7 @@ test "the game waits for a terminal that freezes for twenty seconds" {
   expect Stdout.out.contains("1:58") and not Stdout.out.contains("1:57")
 }
 
-// Begins a game, and returns the first ten frames that were drawn.
+// Begins a week, and returns the first ten frames that were drawn.
 fn first_frames(lags: [Lag; 5]) -> List<List<u8>> {
   earlier = Stdout.write_unbuffered.calls.size
   Stdin.after(10s, "\r")

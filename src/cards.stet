@@ -2,7 +2,7 @@
 // the end.
 import extra/tui { Frame, Run, Style }
 import ./app { App }
-import ./game { Game, Outcome }
+import ./round { Round, Outcome }
 import ./gauges
 import ./needles
 import ./week { Morning }
@@ -25,7 +25,7 @@ pub fn draw(edit frame: Frame, rows: Int, state: App) {
       lines: ["The shop can wait."],
       prompts: ["Press P to go on"],
     }
-    :overnight => overnight(state.game)
+    :overnight => overnight(state.round)
     :results(outcome) => results(state, outcome)
   }
 
@@ -61,13 +61,13 @@ fn introduction() -> Card {
       "→ L    Hurry to the chalk line. You'll need to on Friday.",
       "Space  Hold your breath, for one calm second.",
       "T      Twist bent fibers back in. Costs time.",
-      "S      Snip for a fresh tip. Costs {game.snip_cm} cm.",
+      "S      Snip for a fresh tip. Costs {round.snip_cm} cm.",
     ],
     prompts: ["Press Enter to begin"],
   }
 }
 
-fn overnight(done: Game) -> Card {
+fn overnight(done: Round) -> Card {
   next = done.morning.next() else panic("no night follows Friday")
   Card {
     title: "All twelve! {done.morning.title}'s work is done.",
@@ -88,7 +88,7 @@ table verdict(outcome: Outcome) -> Str {
 }
 
 fn results(state: App, outcome: Outcome) -> Card {
-  ended = state.game
+  ended = state.round
   (threaded, total) = (ended.threaded_this_week(), Morning.all.size * needles.count)
   var prompts: List<Text> = []
   if state.can_try_again() {
@@ -108,7 +108,7 @@ fn results(state: App, outcome: Outcome) -> Card {
     lines: [
       "The week ended on {ended.morning.title}.",
       "",
-      tally("{threaded} of {total} needles", threaded * game.points_per_needle),
+      tally("{threaded} of {total} needles", threaded * round.points_per_needle),
       tally("{ended.length_cm} cm of thread left", ended.length_cm),
       tally("Score", ended.score()),
       "",

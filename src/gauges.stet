@@ -2,7 +2,7 @@
 // the terminal's own colors, so they suit a light one too.
 import extra/tui { Color, Frame, Run, Style }
 import ./app { App, Notice }
-import ./game { Game }
+import ./round { Round }
 import ./hand { Hand, Tremor }
 import ./needles
 import ./scene
@@ -28,7 +28,7 @@ const key_help = [
 ]
 
 pub fn draw(edit frame: Frame, state: App) {
-  current = state.game
+  current = state.round
   frame.put_row(1, 0, progress(current))
   frame.put_row(right_column, 0, clock(current))
   frame.put_row(68, 0, [label("Score "), strong("{current.score()}".pad_start(4), :usual)])
@@ -57,7 +57,7 @@ fn colored(text: Str, color: Color) -> Run { Run { text, style: Style { color } 
 
 fn strong(text: Str, color: Color) -> Run { Run { text, style: Style { color, bold: true } } }
 
-fn progress(current: Game) -> List<Run> {
+fn progress(current: Round) -> List<Run> {
   [
     strong(current.morning.title, :usual),
     label("  Needles "),
@@ -67,15 +67,15 @@ fn progress(current: Game) -> List<Run> {
   ]
 }
 
-fn clock(current: Game) -> List<Run> {
-  seconds = current.ticks_left.ceil_div(game.ticks_per_second)
+fn clock(current: Round) -> List<Run> {
+  seconds = current.ticks_left.ceil_div(round.ticks_per_second)
   color: Color = if seconds <= warning_seconds { :red } else { :usual }
   [label("Shop opens in "), strong(clock_time(seconds), color)]
 }
 
 pub fn clock_time(seconds: Int) -> Text { "{seconds / 60}:{(seconds % 60).zero_pad(2)}" }
 
-fn announcement(notice: Notice, current: Game) -> Run {
+fn announcement(notice: Notice, current: Round) -> Run {
   remedy = if current.snips_left() > 0 { "Twist or snip" } else { "Twist" }
   match notice {
     :threaded => strong("Through!", :green)
@@ -85,14 +85,14 @@ fn announcement(notice: Notice, current: Game) -> Run {
     )
     :twisted => colored("You roll the tip between your fingers.", :yellow)
     :nothing_to_twist => colored("The tip is as tight as twisting can make it.", :usual)
-    :snipped => colored("Snip! A fresh tip, for {game.snip_cm} cm of thread.", :yellow)
+    :snipped => colored("Snip! A fresh tip, for {round.snip_cm} cm of thread.", :yellow)
     :nothing_to_snip => colored("The tip is fresh, so there's nothing to snip.", :usual)
     :too_short_to_snip => colored("The thread is too short to snip again.", :red)
     :out_of_breath => colored("You're still catching your breath.", :usual)
   }
 }
 
-fn advice(current: Game) -> Run {
+fn advice(current: Round) -> Run {
   eye = current.next_eye() else return label("")
   if current.tip.fibers.size > eye.size() {
     strong("There are too many fibers for this eye. Only a snip will do.", :red)
@@ -124,8 +124,8 @@ fn breath_gauge(steadying: Hand) -> List<Run> {
   }
 }
 
-fn thread_gauge(current: Game) -> List<Run> {
-  bar("Thread", current.length_cm, game.full_length_cm, :red, "{current.length_cm} cm")
+fn thread_gauge(current: Round) -> List<Run> {
+  bar("Thread", current.length_cm, round.full_length_cm, :red, "{current.length_cm} cm")
 }
 
 // Returns the bar for this tremor, as a position in `tremor_bars`.
@@ -151,7 +151,7 @@ fn tremor_trace(trembling: Hand) -> List<Run> {
   runs
 }
 
-fn tip_gauge(current: Game) -> List<Run> {
+fn tip_gauge(current: Round) -> List<Run> {
   width = current.tip.width()
   var runs: List<Run> = [
     label("Tip     "),

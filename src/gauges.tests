@@ -40,7 +40,7 @@ test "the mark crosses the tremor gauge once a period, on a bar that's as high a
 
     // A bar is for the first of its two ticks. Its eighths share the 21 heights of a full swing.
     if tick % 2 == 0 {
-      above_lowest = state.game.hand.aim + 10 - state.game.hand.height()
+      above_lowest = state.round.hand.aim + 10 - state.round.hand.height()
       eighths = bars[tick % 48 / 2].eighths
       expect (eighths - 1) * 21 <= above_lowest * 8 < eighths * 21
     }
@@ -104,12 +104,12 @@ test "the clock only shows 0:00 when the time is up, and is red for the last 15 
     (0, "0:00", :red),
   )
 
-  while state.game.ticks_left > ticks_left { state.tick() }
-  expect color_of(clock(state.game), time) == color
+  while state.round.ticks_left > ticks_left { state.tick() }
+  expect color_of(clock(state.round), time) == color
 }
 
 test "the row of needles fills in as they're threaded" {
-  var current = Game.new()
+  var current = Round.first_of_week()
   for done in 0..=12 {
     texts = progress(current).map(run => run.text)
     expect texts.join("") == "Monday  Needles {"ϕ".repeat(done)}{"│".repeat(12 - done)} {done}/12"
@@ -118,7 +118,7 @@ test "the row of needles fills in as they're threaded" {
 }
 
 test "the advice and the eye's color only warn of a tip that can't fit" {
-  var current = Game.new()
+  var current = Round.first_of_week()
   while current.threaded < 11 { _ = play.attempt(edit current, players.expert_steering) }
 
   // The last eye is eight dots wide.
@@ -158,17 +158,17 @@ test "a miss only suggests a snip while there's one left" {
 
 test "the advice about the chalk line allows for a breath, which changes the swing" {
   var state = play.app_on(:monday)
-  while state.game.gap > 48 { state.tick() }
+  while state.round.gap > 48 { state.tick() }
   state.act(:move(:hold_breath))
   at_chalk = copy state
   play.pass_ticks(edit state, 48)
-  expect at_chalk.game.hand.tremor() == -2 and state.game.hand.tremor() == -8
+  expect at_chalk.round.hand.tremor() == -2 and state.round.hand.tremor() == -8
   expect shows(at_chalk, "the chalk line, barring a twist or breath.")
 }
 
 // Whether trying the keys would bear out all that the screen says about them.
 fn tells_the_truth(state: App) -> Bool {
-  var breathing = copy state.game, twisting = copy state.game, snipping = copy state.game
+  var breathing = copy state.round, twisting = copy state.round, snipping = copy state.round
   (can_twist, snip) = (twisting.twist(), snipping.snip())
   is_held = breathing.hand.breath is :held(_)
   can_breathe = breathing.hold_breath()
@@ -180,7 +180,7 @@ fn tells_the_truth(state: App) -> Bool {
     ("Only a snip", snip is :cut),
     ("nothing to snip", snip is :already_fresh),
     ("too short to snip", snip is :too_short),
-    ("A fresh tip", state.game.tip == Tip.fresh()),
+    ("A fresh tip", state.round.tip == Tip.fresh()),
   ]
 
   screen = drawn(state).text()
@@ -209,14 +209,14 @@ test "whatever keys are pressed, what the screen says about them is true" (
 test "on every morning, a splayed tip is cheered until it won't fit, and then warned" {
   var state = play.app_on(each(Morning.all))
   play.to_needle(edit state, now => players.steering_by_rim(now, :upper, -1))
-  expect state.game.threaded == 0
-  for eye in copy state.game.morning.eyes[1..] {
-    before = state.game.threaded
-    while state.game.threaded == before {
+  expect state.round.threaded == 0
+  for eye in copy state.round.morning.eyes[1..] {
+    before = state.round.threaded
+    while state.round.threaded == before {
       play.to_needle(edit state, now => players.steering_by_rim(now, :upper, 0))
     }
 
-    fits = state.game.tip.width() <= eye.size()
+    fits = state.round.tip.width() <= eye.size()
     expect shows(state, "Through!") == fits and shows(state, "Twist it!") != fits
     if not fits { return }
   }

@@ -67,7 +67,7 @@ test "no one key throws away a finished morning, however often it's pressed" {
   for byte in 0..128 {
     var sitting = Sitting.new(lost)
     for _ in 0..3 { sitting.press("{Char(u8(byte))}") }
-    expect sitting.state.game.morning == :tuesday
+    expect sitting.state.round.morning == :tuesday
   }
 }
 

@@ -1,15 +1,15 @@
 // What each key does in play, and where it does nothing.
 import ./app
-import ./game
+import ./round
 import ./play
 import ./sitting { Sitting, monday_aims }
 
 test "the arrows steer, and so do K and J" {
   var sitting = Sitting.playing()
   sitting.press("\x1b[A\x1b[Ak")
-  expect sitting.state.game.hand.aim == 30
+  expect sitting.state.round.hand.aim == 30
   sitting.press("\x1b[BJ")
-  expect sitting.state.game.hand.aim == 34
+  expect sitting.state.round.hand.aim == 34
 }
 
 test "I and M nudge by one dot, and the arrows go on by two from there" {
@@ -17,7 +17,7 @@ test "I and M nudge by one dot, and the arrows go on by two from there" {
   (up, down) = each(("i", "m"), ("I", "M"))
   for (keys, aim) in [(up, 35), (down, 36), (down, 37), ("\x1b[A", 35), ("J", 37)] {
     sitting.press(keys)
-    expect sitting.state.game.hand.aim == aim and sitting.dotted_line() == [aim - 1, aim]
+    expect sitting.state.round.hand.aim == aim and sitting.dotted_line() == [aim - 1, aim]
   }
 }
 
@@ -28,7 +28,7 @@ test "a press that would go past an end stops at that end" {
   var sitting = Sitting.playing()
   for (keys, aim) in [(arrow.repeat(50), end), (outward, end), (inward, beside), (arrow, end)] {
     sitting.press(keys)
-    expect sitting.state.game.hand.aim == aim
+    expect sitting.state.round.hand.aim == aim
   }
 }
 
@@ -39,11 +39,11 @@ test "while the thread backs off or waits for a twist, a nudge moves the aim and
   is_twisted = each(false, true)
   if is_twisted { sitting.press("t") }
   before = copy sitting.state
-  expect before.game.is_backing_off and (before.game.twist_ticks_left > 0) == is_twisted
+  expect before.round.is_backing_off and (before.round.twist_ticks_left > 0) == is_twisted
 
   (key, aim, opposite) = each(("i", 57, "m"), ("m", 59, "i"))
   sitting.press(key)
-  expect sitting.state.game.hand.aim == aim
+  expect sitting.state.round.hand.aim == aim
   sitting.press(opposite)
   expect sitting.state == before
 }
@@ -52,7 +52,7 @@ test "the thread advances 25 dots a second, and Space holds a breath" {
   var sitting = Sitting.playing()
   sitting.wait(25)
   sitting.press(" ")
-  expect sitting.state.game.gap == 75 and sitting.state.game.hand.breath == :held(25)
+  expect sitting.state.round.gap == 75 and sitting.state.round.hand.breath == :held(25)
 }
 
 test "the right arrow and L hurry the thread, and a pause only holds it" {
@@ -61,10 +61,10 @@ test "the right arrow and L hurry the thread, and a pause only holds it" {
   sitting.wait(5)
   sitting.press("p")
   sitting.wait(5)
-  expect sitting.state.game.gap == 85
+  expect sitting.state.round.gap == 85
   sitting.press("p")
   sitting.wait(1)
-  expect sitting.state.game.gap == 82
+  expect sitting.state.round.gap == 82
 }
 
 test "after a miss, T twists and S snips" {
@@ -92,19 +92,20 @@ test "nothing happens until Enter is pressed" {
   var sitting = Sitting.new()
   sitting.press("k tsp")
   sitting.wait(10)
-  expect sitting.shows(["Press Enter to begin"]) and sitting.state.game == game.Game.new()
+  expect sitting.shows(["Press Enter to begin"])
+    and sitting.state.round == round.Round.first_of_week()
 }
 
 test "a pause stops the clock and the keys" {
   var sitting = Sitting.playing()
   sitting.wait(10)
-  before = sitting.state.game
+  before = sitting.state.round
   sitting.press("pk ")
   sitting.wait(10)
-  expect sitting.shows(["Paused"]) and sitting.state.game == before
+  expect sitting.shows(["Paused"]) and sitting.state.round == before
   sitting.press(each("p", "\r"))
   sitting.wait(1)
-  expect sitting.state.game.gap == before.gap - 1
+  expect sitting.state.round.gap == before.gap - 1
 }
 
 test "a nudge or a hurry does nothing at the introduction, a pause, the results or out of sight" {

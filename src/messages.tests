@@ -73,11 +73,11 @@ test "a needle is cheered for two seconds, and then the two pieces of advice tak
 test "the advice says whether a twist will be enough" {
   var sitting = Sitting.playing()
   sitting.aim_at(58)
-  while sitting.state.game.tip.width() <= 28 { sitting.wait(1) }
+  while sitting.state.round.tip.width() <= 28 { sitting.wait(1) }
   sitting.wait(51)
   expect sitting.shows(["The tip is wider than this eye. Twist it!"])
 
-  while sitting.state.game.tip.fibers.size <= 28 { sitting.state.tick() }
+  while sitting.state.round.tip.fibers.size <= 28 { sitting.state.tick() }
   sitting.wait(51)
   expect sitting.shows(["Only a snip will do"])
 }

@@ -1,5 +1,5 @@
 // Going through a week: the cards between its mornings, what carries over, and the results.
-import ./game
+import ./round
 import ./play { elapsed }
 import ./players
 import ./sitting {
@@ -30,7 +30,7 @@ test "Monday's twelve bring up a card where only Enter and Q work, and Enter beg
   expect sitting.top_line() == "Tuesday Needles ││││││││││││ 0/12 Shop opens in 1:30 Score 1290"
   expect sitting.shows(["Eye 24"]) and not sitting.shows(["Through!"])
   sitting.wait(1)
-  expect sitting.state.game.gap == 99 and elapsed(sitting) == 1
+  expect sitting.state.round.gap == 99 and elapsed(sitting) == 1
 }
 
 test "a pause holds the thread as it's pulled through the twelfth needle" {
@@ -126,7 +126,7 @@ test "the results add up, and Enter and Y start a new week but keep the best sco
   ])
 
   sitting.press("\ry")
-  expect sitting.state.game == game.Game.new()
+  expect sitting.state.round == round.Round.first_of_week()
   expect sitting.top_line() == "Monday Needles ││││││││││││ 0/12 Shop opens in 2:00 Score 90"
 
   sitting.lose()

@@ -1,6 +1,6 @@
 // Plays the game for the tests, by the steering of one of the players in players.tests.
 import ./app { App, Move }
-import ./game { Attempt, Game }
+import ./round { Attempt, Round }
 import ./hand { Step }
 import ./players
 import ./tip { Tip }
@@ -8,14 +8,14 @@ import ./week { Morning }
 
 // A test can play the bare rules, the App around them, or a Sitting, which presses the keys.
 pub trait Playable {
-  now(self) -> read Game
+  now(self) -> read Round
   is_in_play(self) -> Bool
   make(edit self, move: Move)
   pass_tick(edit self)
 }
 
-pub Game is Playable {
-  fn now(self) -> read Game { self }
+pub Round is Playable {
+  fn now(self) -> read Round { self }
 
   fn is_in_play(self) -> Bool { @outcome() is none or @is_pulling_through() }
 
@@ -33,7 +33,7 @@ pub Game is Playable {
 }
 
 pub App is Playable {
-  fn now(self) -> read Game { @game }
+  fn now(self) -> read Round { @round }
 
   fn is_in_play(self) -> Bool { @stage is :playing }
 
@@ -52,12 +52,12 @@ pub fn pass_ticks(edit state: any Playable, ticks: Size) {
 }
 
 // Takes the player's next step, if they want one.
-pub fn steer(edit state: any Playable, steering: fn(Game) -> Step?) {
+pub fn steer(edit state: any Playable, steering: fn(Round) -> Step?) {
   if steering(state.now()) is some(step) { state.make(:steer(step)) }
 }
 
 // Plays until the tip has threaded a needle or missed one. The test fails if play ends first.
-pub fn to_needle(edit state: any Playable, steering: fn(Game) -> Step?) {
+pub fn to_needle(edit state: any Playable, steering: fn(Round) -> Step?) {
   before = (state.now().threaded, state.now().tip.fibers.size)
   while (state.now().threaded, state.now().tip.fibers.size) == before {
     expect state.is_in_play()
@@ -67,7 +67,7 @@ pub fn to_needle(edit state: any Playable, steering: fn(Game) -> Step?) {
 }
 
 // Plays until nothing moves any more, which is when a card comes up.
-pub fn to_end(edit state: any Playable, steering: fn(Game) -> Step?) {
+pub fn to_end(edit state: any Playable, steering: fn(Round) -> Step?) {
   while state.is_in_play() {
     steer(edit state, steering)
     state.pass_tick()
@@ -86,7 +86,7 @@ pub fn miss_and_snip(edit state: any Playable) {
 }
 
 // Like `to_needle`, but returns what the rules say happened there, or none if play ended first.
-pub fn attempt(edit state: Game, steering: fn(Game) -> Step?) -> Attempt? {
+pub fn attempt(edit state: Round, steering: fn(Round) -> Step?) -> Attempt? {
   while state.outcome() is none {
     steer(edit state, steering)
     if state.tick() is some(result) { return result }
@@ -96,13 +96,13 @@ pub fn attempt(edit state: Game, steering: fn(Game) -> Step?) -> Attempt? {
 }
 
 // Returns the start of a morning, with a fresh tip and the whole spool.
-pub fn fresh(morning: Morning) -> Game { Game.starting(morning, Tip.fresh(), 90) }
+pub fn fresh(morning: Morning) -> Round { Round.starting(morning, Tip.fresh(), 90) }
 
 // Begins a week, threads every needle before this morning, and begins that.
 pub fn app_on(morning: Morning) -> App {
   var state = App.new()
   state.act(:begin)
-  while state.game.morning != morning {
+  while state.round.morning != morning {
     to_end(edit state, players.expert_steering)
     expect state.stage == :overnight
     state.act(:begin)

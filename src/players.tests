@@ -1,5 +1,5 @@
 // Ways of steering, for the tests to share. Each returns the next step that a player would take.
-import ./game { Game }
+import ./round { Round }
 import ./hand { Step }
 import ./needles
 import ./tip { Side }
@@ -17,25 +17,25 @@ pub fn arrow_or_nudge_toward(aim: Int, target: Int) -> Step? {
 }
 
 // A beginner aims at the middle of the eye, and ignores the tremor.
-pub fn beginner_steering(state: Game) -> Step? {
+pub fn beginner_steering(state: Round) -> Step? {
   eye = try state.next_eye()
   arrow_toward(state.hand.aim, eye.middle())
 }
 
 // Returns where the tremor will be at the needle, unless there's a twist or a hurry before it.
-fn tremor_at_needle(state: Game) -> Int {
+fn tremor_at_needle(state: Round) -> Int {
   state.hand.rhythm.at((state.hand.phase + state.gap) % hand.tremor_period)
 }
 
 // An expert has learned the tremor, and allows for where it will be at the needle.
-pub fn expert_steering(state: Game) -> Step? {
+pub fn expert_steering(state: Round) -> Step? {
   eye = try state.next_eye()
   arrow_toward(state.hand.aim, eye.middle() - tremor_at_needle(state))
 }
 
 // Aims to pass the top or bottom rim with `room` dots to spare. With less than no room, the tip
 // grazes that rim.
-pub fn steering_by_rim(state: Game, rim: Side, room: Int) -> Step? {
+pub fn steering_by_rim(state: Round, rim: Side, room: Int) -> Step? {
   eye = try state.next_eye()
   axis = state.hand.aim + tremor_at_needle(state)
   ends = state.tip.fibers.map(fiber => fiber.height(axis))
@@ -46,10 +46,10 @@ pub fn steering_by_rim(state: Game, rim: Side, room: Int) -> Step? {
   )
 }
 
-pub fn no_steering(_state: Game) -> Step? { none }
+pub fn no_steering(_state: Round) -> Step? { none }
 
 // This heads for whichever edge is farther from the eye, so it always misses.
-pub fn steering_away(state: Game) -> Step? {
+pub fn steering_away(state: Round) -> Step? {
   eye = try state.next_eye()
   if eye.middle() < needles.view_height / 2 { :down } else { :up }
 }

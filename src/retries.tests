@@ -37,7 +37,7 @@ test "the offer of a lost Monday gives the length that R keeps, and one Enter gi
   expect sitting.shows(["Press R to try Monday again, with {length} cm of thread"])
   (key, spool) = each(("r", length), ("\r", 90))
   sitting.press(key)
-  expect sitting.state.stage == :playing and sitting.state.game.length_cm == spool
+  expect sitting.state.stage == :playing and sitting.state.round.length_cm == spool
 }
 
 test "R starts a lost morning over, and the week goes on from there" {
@@ -136,15 +136,15 @@ test "no breath, twist, hurry or message is left from a lost try" {
   play.pass_ticks(edit sitting, 2999)
   sitting.press(" t\x1b[C")
   sitting.wait(1)
-  lost = copy sitting.state.game
+  lost = copy sitting.state.round
   expect sitting.state.stage == :results(:shop_opened)
   expect lost.hand.breath is :held(_) and lost.twist_ticks_left > 0 and lost.is_hurrying
 
   sitting.press("r")
   expect sitting.screen() == Sitting.playing().screen()
-  expect sitting.shows(["Shop opens in 2:00", "ready"]) and sitting.state.game.hand.aim == 36
+  expect sitting.shows(["Shop opens in 2:00", "ready"]) and sitting.state.round.hand.aim == 36
   for aim in 4..=68 {
-    var trying = copy sitting.state.game
+    var trying = copy sitting.state.round
     while trying.hand.aim != aim {
       trying.steer(if aim < trying.hand.aim { :nudge_up } else { :nudge_down })
     }
@@ -154,5 +154,5 @@ test "no breath, twist, hurry or message is left from a lost try" {
   }
 
   sitting.wait(1)
-  expect elapsed(sitting) == 1 and sitting.state.game.gap == 99
+  expect elapsed(sitting) == 1 and sitting.state.round.gap == 99
 }

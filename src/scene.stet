@@ -3,7 +3,7 @@
 // Positions along the row are in dots from where the thread begins, which is one spacing before the
 // first needle.
 import extra/tui { Color, Frame }
-import ./game { Game, chalk_gap, needle_spacing, run_up }
+import ./round { Round, chalk_gap, needle_spacing, run_up }
 import ./needles { Eye }
 import ./picture { Picture, dots_across, dots_down }
 import ./tip { Fiber, end_height }
@@ -31,7 +31,7 @@ const needle_radius = steel.size / 2
 // The picture, and the position along the row of its left edge.
 type Scene { picture: Picture, left: Int }
 
-pub fn draw(edit frame: Frame, top: Int, state: Game) {
+pub fn draw(edit frame: Frame, top: Int, state: Round) {
   var scene = Scene { picture: Picture.new(columns, rows, felt), left: camera(state) }
 
   // The thread passes in front of each needle's left side, and behind its right.
@@ -44,7 +44,7 @@ pub fn draw(edit frame: Frame, top: Int, state: Game) {
 
 fn needle_x(index: Int) -> Int { (index + 1) * needle_spacing }
 
-fn tip_x(state: Game) -> Int {
+fn tip_x(state: Round) -> Int {
   claim needle_x(state.threaded) - result == state.gap
 
   needle_x(state.threaded) - state.gap
@@ -59,12 +59,12 @@ fn ease(from: Int, to: Int, done: Int, total: Int) -> Int {
 }
 
 // Eases from one value to another while the tip is leaving the needle that it has just threaded.
-fn while_leaving(state: Game, from: Int, to: Int) -> Int {
+fn while_leaving(state: Round, from: Int, to: Int) -> Int {
   ease(from, to, needle_spacing - state.gap, needle_spacing - run_up)
 }
 
 // The camera pans by whole cells, so that a needle keeps its shape.
-fn camera(state: Game) -> Int {
+fn camera(state: Round) -> Int {
   x = while_leaving(state, needle_x(state.threaded - 2), needle_x(state.threaded - 1)) - left_margin
   x - x.floor_mod(dots_across)
 }
@@ -108,7 +108,7 @@ fn Scene.draw_needles(edit self, eyes: [Eye], first_column: Int, last_column: In
 
 // Returns the height at which the thread lies in a needle that's been threaded. In the latest one,
 // it settles from where it went in to the middle of the eye.
-fn resting_height(state: Game, index: Int) -> Int {
+fn resting_height(state: Round, index: Int) -> Int {
   if index < 0 { return needles.view_height / 2 }
   middle = state.morning.eyes[index].middle()
   if index == state.threaded - 1 {
@@ -119,7 +119,7 @@ fn resting_height(state: Game, index: Int) -> Int {
 }
 
 // Returns the height of the thread's axis at `x`. It curves from eye to eye, and on to the hand.
-fn axis_at(state: Game, x: Int) -> Int {
+fn axis_at(state: Round, x: Int) -> Int {
   // For the whole run up to a needle, the tip is at the height that the rules would judge.
   claim if x == tip_x(state) and state.gap <= run_up { result == state.hand.height() }
 
@@ -139,7 +139,7 @@ fn axis_at(state: Game, x: Int) -> Int {
   ease(from, to, along, tip_x(state) - needle_x(behind))
 }
 
-fn Scene.draw_thread(edit self, state: Game) {
+fn Scene.draw_thread(edit self, state: Round) {
   end = tip_x(state)
   for x in @left..end - tip_length {
     axis = axis_at(state, x)
@@ -170,7 +170,7 @@ fn root_of(fiber: Fiber) -> Fiber {
 }
 
 // A fiber leaves the body of the thread, and curls out to where the rules have its end.
-fn fiber_y(state: Game, fiber: Fiber, along: Int) -> Int {
+fn fiber_y(state: Round, fiber: Fiber, along: Int) -> Int {
   claim if along == tip_length and state.gap <= run_up {
     result == end_height(fiber, state.hand.height())
   }
@@ -182,7 +182,7 @@ fn fiber_y(state: Game, fiber: Fiber, along: Int) -> Int {
   root_of(fiber).height(axis_at(state, tip_x(state) - tip_length + along)) + curl(fiber, along)
 }
 
-fn Scene.draw_fiber(edit self, state: Game, fiber: Fiber) {
+fn Scene.draw_fiber(edit self, state: Round, fiber: Fiber) {
   start = tip_x(state) - tip_length
   var last_y = fiber_y(state, fiber, 0)
   for along in 0..=tip_length {
@@ -198,7 +198,7 @@ fn Scene.draw_fiber(edit self, state: Game, fiber: Fiber) {
 
 // A dotted line shows where the hand is aimed. A chalk mark stands one period of the tremor before
 // the needle, so the tip will swing at the needle just as it does there.
-fn Scene.draw_guides(edit self, state: Game) {
+fn Scene.draw_guides(edit self, state: Round) {
   needle = needle_x(state.threaded)
   for x in needle - run_up..=needle by 4 {
     if x <= tip_x(state) { continue }

@@ -18,7 +18,7 @@ const all_xs: List<Int> = List.filled_by(2 * columns, x => x)
 // Unicode's numbering of the dots in a braille character, as (across, down).
 const braille_order = [(0, 0), (0, 1), (0, 2), (1, 0), (1, 1), (1, 2), (0, 3), (1, 3)]
 
-fn Seen.of(state: Game) -> Seen {
+fn Seen.of(state: Round) -> Seen {
   var frame = Frame.new((columns, rows)), seen = Seen {}
   draw(edit frame, 0, state)
   for row, runs in frame.runs() {
@@ -91,7 +91,7 @@ test "at a miss, each fiber's end is drawn where the rules have it" (
   }
 }
 
-fn expect_tip_at(seen: Seen, x: Int, state: Game) {
+fn expect_tip_at(seen: Seen, x: Int, state: Round) {
   (fibers, axis) = (state.tip.fibers, state.hand.height())
   expect heights_at(seen.thread, x) == ends_in_view(fibers, axis)
   expect rightmost(seen.thread) <= x
@@ -102,7 +102,7 @@ fn expect_tip_at(seen: Seen, x: Int, state: Game) {
 }
 
 // The thread goes through the eye that was threaded last, and never across its metal.
-fn expect_thread_in_last_eye(seen: Seen, state: Game) {
+fn expect_thread_in_last_eye(seen: Seen, state: Round) {
   eye = state.morning.eyes[state.threaded - 1]
   heights = heights_at(seen.thread, needle_x(state.threaded - 1) - camera(state))
   expect not heights.is_empty() and heights.all(y => eye.top <= y < eye.bottom)
@@ -112,7 +112,7 @@ fn expect_thread_in_last_eye(seen: Seen, state: Game) {
 }
 
 // Lets a tick pass, and compares what's drawn with what the rules have.
-fn tick_and_look(edit state: Game) {
+fn tick_and_look(edit state: Round) {
   attempt = state.tick()
   seen = Seen.of(state)
   if attempt == :threaded {
@@ -139,7 +139,7 @@ test "at every tick of a perfect morning, hurried or not, the picture agrees wit
 test "so it does when a lopsided tip scrapes through and is pulled hard the other way" {
   (toward, away) = each((Side.upper, hand.Step.down), (:lower, :up))
   depth = each(-1, -2)
-  var state = Game.new()
+  var state = Round.first_of_week()
 
   // Graze one rim of the first eye, and then come as near to that rim as the bent tip can.
   expect play.attempt(edit state, now => players.steering_by_rim(now, toward, depth))
@@ -204,7 +204,7 @@ fn Seen.dotted_line(self) -> Int {
 }
 
 test "the dotted line runs ahead of the tip, where a still hand would take the middle fibers" {
-  var state = Game.new()
+  var state = Round.first_of_week()
   for _ in 0..each(0, 5, 11) { _ = play.attempt(edit state, players.expert_steering) }
   gap = each(100, 70, 30)
   while state.gap > gap { _ = state.tick() }
@@ -230,7 +230,7 @@ test "the dotted line runs ahead of the tip, where a still hand would take the m
 test "at every aim, the fibers in view are where the rules have them, and a nudge shows" {
   // A fresh tip at the top and the bottom of its swing, and a splayed one at a miss and after it.
   ticks = each(6, 67, 100, 165)
-  var state = Game.new()
+  var state = Round.first_of_week()
   for _ in 0..16 { state.steer(:up) }
   play.pass_ticks(edit state, ticks)
 

@@ -1,7 +1,7 @@
 // The game is out of sight while the terminal is too small, or the program is suspended.
 import sim
 import ./app { App }
-import ./game
+import ./round
 import ./play
 import ./players
 import ./sitting { Sitting, game_keys, monday_aims }
@@ -17,7 +17,7 @@ test "a terminal that's too small pauses the game" {
   expect sitting.shows(["enlarge the terminal to 80 by 24"])
   sitting.wait(10)
   sitting.session.resize((120, 40))
-  expect sitting.shows(["Paused", "Q quit"]) and sitting.state.game == game.Game.new()
+  expect sitting.shows(["Paused", "Q quit"]) and sitting.state.round == round.Round.first_of_week()
 }
 
 test "Enter in a terminal that's too small doesn't skip the instructions" {
@@ -36,7 +36,7 @@ test "no thread is snipped in a terminal that's too small" {
   sitting.resize((70, 20))
   sitting.wait(1)
   sitting.press("ps")
-  expect sitting.state.game.length_cm == 90
+  expect sitting.state.round.length_cm == 90
 }
 
 test "R does nothing while the terminal is too small, and works once it's enlarged" {
@@ -111,19 +111,19 @@ fn after_resizing_a_frozen_terminal(columns: Int, rows: Int, keys: Str, thaw: Du
 
 test "a frozen terminal that's made too small pauses the game, and keys do nothing in it" {
   state = after_resizing_a_frozen_terminal(79, 24, each("s", "t", "\x1b", ""), each(5s, 4500ms))
-  expect state.game.length_cm == 90 and state.stage == :paused
-  expect state.game.tip.fibers.size == 7 and state.game.tip.width() == 16
+  expect state.round.length_cm == 90 and state.stage == :paused
+  expect state.round.tip.fibers.size == 7 and state.round.tip.width() == 16
 }
 
 test "keys that look like the start of an escape sequence aren't kept until it's enlarged" {
   keys = "\x1b" + each("[", "O", "P", "]", "_", "^", "X", "\x1b") + each("", "1", "s", "\rs")
   state = after_resizing_a_frozen_terminal(79, 24, keys, thaw: 7s)
-  expect state.game.length_cm == 90 and state.stage == :paused
+  expect state.round.length_cm == 90 and state.stage == :paused
 }
 
 test "keys work in a frozen terminal that's made larger" {
   state = after_resizing_a_frozen_terminal(100, 30, "s", thaw: each(5s, 4500ms))
-  expect state.game.length_cm == 75 and state.stage == :playing
+  expect state.round.length_cm == 75 and state.stage == :playing
 }
 
 fn after_losing_tuesday() -> App {
@@ -158,7 +158,7 @@ type Start = introduction | miss | lost_tuesday
 
 // What keys can change, and a second or two of play can't.
 fn effects_of_keys(state: App) -> Text {
-  now = state.game
+  now = state.round
   is_rested = now.hand.breath is :ready
   "{state.stage} {state.is_asking} {now.morning} {now.hand.aim} {is_rested} {now.tip.width()} {now.length_cm}"
 }
@@ -213,7 +213,7 @@ test "Ctrl-Z in play suspends the game, and it comes back paused" {
   for index in 0..presses { Stdin.after(1020ms + 5s * index, ctrl_z) }
   Stdin.after(20s, "q")
   expect run_on_screen(edit state) == :quit and times_suspended() == presses
-  expect state.stage == :paused and state.game.ticks_left == 3000 - 100 - 25
+  expect state.stage == :paused and state.round.ticks_left == 3000 - 100 - 25
   expect Stdout.out.contains("Paused")
 }
 
@@ -271,5 +271,5 @@ test "keys that follow Ctrl-Z in a frozen terminal don't end the pause" {
     expect run_on_screen(edit state) == :quit
   }
 
-  expect times_suspended() == 1 and state.stage == :paused and state.game.length_cm == 90
+  expect times_suspended() == 1 and state.stage == :paused and state.round.length_cm == 90
 }

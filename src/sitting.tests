@@ -2,7 +2,7 @@
 import extra/term_ui as ui
 import extra/tui { Frame }
 import ./app { App }
-import ./game
+import ./round
 import ./gauges
 import ./hand
 import ./play { Playable }
@@ -112,7 +112,7 @@ table key_for(move: app.Move) -> Str {
 }
 
 pub Sitting is Playable {
-  fn now(self) -> read game.Game { @state.game }
+  fn now(self) -> read round.Round { @state.round }
 
   fn is_in_play(self) -> Bool { @state.stage is :playing }
 
@@ -126,13 +126,13 @@ test "a test player's steps press the keys that take those steps" {
   (step, aim) = each((hand.Step.up, 34), (:down, 38), (:nudge_up, 35), (:nudge_down, 37))
   var sitting = Sitting.playing()
   play.steer(edit sitting, _ => step)
-  expect sitting.state.game.hand.aim == aim
+  expect sitting.state.round.hand.aim == aim
 }
 
 // ## Playing a morning
 
 pub fn Sitting.aim_at(edit self, aim: Int) {
-  dots = aim - @state.game.hand.aim
+  dots = aim - @state.round.hand.aim
   @press((if dots < 0 { "i" } else { "m" }).repeat(dots.abs()))
 }
 
@@ -144,9 +144,9 @@ pub fn Sitting.attempt_at(edit self, aim: Int) {
 
 pub fn Sitting.thread(edit self, aims: [Int]) {
   for aim in aims {
-    before = @state.game.threaded
+    before = @state.round.threaded
     @attempt_at(aim)
-    expect @state.game.threaded == before + 1
+    expect @state.round.threaded == before + 1
   }
 }
 

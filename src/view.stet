@@ -3,12 +3,12 @@ import extra/term_ui as ui
 import extra/tui { Frame, Key }
 import ./app { Action, App }
 import ./cards
-import ./game
+import ./round
 import ./gauges
 import ./scene
 import ./sight { Sight }
 
-const tick_time = 1s / game.ticks_per_second
+const tick_time = 1s / round.ticks_per_second
 
 // The game's screen has a fixed size, and sits in the middle of a larger terminal.
 const columns = scene.columns
@@ -72,7 +72,7 @@ fn update(edit state: App, mode: sight.Mode) {
 
 fn screen(state: App) -> Frame {
   var frame = Frame.new((columns, rows))
-  scene.draw(edit frame, gauges.rows_above, state.game)
+  scene.draw(edit frame, gauges.rows_above, state.round)
   gauges.draw(edit frame, state)
   cards.draw(edit frame, 2 * gauges.rows_above + scene.rows, state)
   frame

@@ -48,8 +48,8 @@ test "the whole picture is on the screen, and is never a tick or a key behind" {
     shown = sitting.frame().runs()
 
     var picture = Frame.new((80, 18))
-    scene.draw(edit picture, 0, sitting.state.game)
-    expect sitting.state.game.ticks_left == 2999 - tick and shown[1..19] == picture.runs()[..]
+    scene.draw(edit picture, 0, sitting.state.round)
+    expect sitting.state.round.ticks_left == 2999 - tick and shown[1..19] == picture.runs()[..]
   }
 }
 
@@ -58,7 +58,7 @@ test "a timer that's late skips none of the game" {
   for frames in 1..=5 {
     sitting.session.advance(1s)
     _ = sitting.screen()
-    expect sitting.state.game.ticks_left == 3000 - frames
+    expect sitting.state.round.ticks_left == 3000 - frames
   }
 }
 
@@ -70,7 +70,7 @@ test "a tip that swings out of view stays off the lines around it, and hits meta
   var ticks_out_of_view = 0
   for tick in 1..=150 {
     sitting.wait(1)
-    if not (-3 < sitting.state.game.hand.height() < 75) { ticks_out_of_view += 1 }
+    if not (-3 < sitting.state.round.hand.height() < 75) { ticks_out_of_view += 1 }
     sitting.expect_gauges_untouched()
     if tick == 100 {
       expect sitting.shows(["6 fibers hit the rim", "7 fibers, 16 wide"])

@@ -2,21 +2,21 @@ import ./play { attempt, elapsed }
 import ./players { beginner_steering, expert_steering, no_steering, steering_away }
 
 test "the thread reaches the first needle in four seconds, and goes on to the next" {
-  var state = Game.new()
+  var state = Round.first_of_week()
   expect attempt(edit state, expert_steering) == :threaded
   expect state.ticks_left == 116 * 25 and state.threaded == 1 and state.gap == 124
 }
 
 test "after a miss, the thread backs off and tries the same needle again" {
-  var state = Game.new()
+  var state = Round.first_of_week()
   expect attempt(edit state, steering_away) == :missed(6)
   while state.is_backing_off { expect state.tick() is none }
   expect state.gap == 100 and state.threaded == 0
   expect attempt(edit state, expert_steering) == :threaded
 }
 
-fn monday_played_by(steering: fn(Game) -> Step?) -> Game {
-  var state = Game.new()
+fn monday_played_by(steering: fn(Round) -> Step?) -> Round {
+  var state = Round.first_of_week()
   play.to_end(edit state, steering)
   state
 }
@@ -44,7 +44,7 @@ test "nothing moves once the shop has opened" {
 }
 
 test "a twist holds the thread still while the clock and the tremor go on" {
-  var state = Game.new()
+  var state = Round.first_of_week()
   play.miss(edit state)
   while state.is_backing_off { _ = state.tick() }
 
@@ -58,14 +58,14 @@ test "a twist holds the thread still while the clock and the tremor go on" {
 }
 
 // Returns how many ticks pass before the tip next reaches a needle.
-fn ticks_to_needle(take state: Game) -> Int {
+fn ticks_to_needle(take state: Round) -> Int {
   before = state.ticks_left
   expect attempt(edit state, no_steering) is not none
   before - state.ticks_left
 }
 
 test "a miss costs five seconds, each twist adds its own wait, and a snip ends that wait" {
-  var state = Game.new()
+  var state = Round.first_of_week()
   play.miss(edit state)
   expect ticks_to_needle(state) == 126
   expect state.twist() and state.twist() and ticks_to_needle(state) == 126 + 16
@@ -73,12 +73,12 @@ test "a miss costs five seconds, each twist adds its own wait, and a snip ends t
 }
 
 test "twisting or snipping a fresh tip costs nothing" {
-  var state = Game.new()
-  expect not state.twist() and state.snip() == :already_fresh and state == Game.new()
+  var state = Round.first_of_week()
+  expect not state.twist() and state.snip() == :already_fresh and state == Round.first_of_week()
 }
 
 test "each snip takes 15 cm, and the last piece can't be cut" {
-  var state = Game.new()
+  var state = Round.first_of_week()
   for length_cm in [75, 60, 45, 30, 15] {
     play.miss(edit state)
     expect state.snip() == :cut and state.length_cm == length_cm and state.tip == Tip.fresh()
@@ -88,13 +88,13 @@ test "each snip takes 15 cm, and the last piece can't be cut" {
   expect state.snip() == :too_short and state.length_cm == 15 and state.score() == 15
 }
 
-fn with_no_snips_left() -> Game {
-  var state = Game.new()
+fn with_no_snips_left() -> Round {
+  var state = Round.first_of_week()
   for _ in 0..5 { play.miss_and_snip(edit state) }
   state
 }
 
-test "the game ends as soon as the tip can never fit" {
+test "the round ends as soon as the tip can never fit" {
   var state = with_no_snips_left()
   while state.threaded < 11 { expect attempt(edit state, expert_steering) == :threaded }
 
@@ -116,7 +116,7 @@ test "a tip with as many fibers as the last eye is wide fits if it arrives at th
   var placed = Hand.new(:usual)
   while placed.aim > 20 { placed.steer(:up) }
   while placed.rhythm.at(placed.phase + 1) != 9 { placed.tick() }
-  var arriving = Game { ..state, hand: placed, gap: 1, is_backing_off: false, twist_ticks_left: 0 }
+  var arriving = Round { ..state, hand: placed, gap: 1, is_backing_off: false, twist_ticks_left: 0 }
   expect arriving.tick() == :threaded and arriving.outcome() == :all_threaded
 }
 
@@ -133,10 +133,10 @@ test "a fresh tip can be steered into every eye, wherever the tremor is" {
 }
 
 // Aims at the middle of each eye, holds a breath just before it, and mends the tip after a miss.
-fn play_carefully(holds_breath: Bool) -> Game {
-  var state = Game.new()
+fn play_carefully(holds_breath: Bool) -> Round {
+  var state = Round.first_of_week()
   while state.outcome() is none {
-    eye = state.next_eye() else panic("the game isn't over")
+    eye = state.next_eye() else panic("the round isn't over")
     play.steer(edit state, beginner_steering)
     if holds_breath and state.gap == 12 and not state.is_backing_off { _ = state.hold_breath() }
     if state.tip.fibers.size > eye.size() - 2 { _ = state.snip() }
@@ -162,14 +162,14 @@ test "the tip swings at the needle as it did at the chalk line, one period earli
 }
 
 test "a needle that's threaded on the last tick counts" {
-  var state = Game { ..Game.new(), threaded: 11, ticks_left: 100 }
+  var state = Round { ..Round.first_of_week(), threaded: 11, ticks_left: 100 }
   expect attempt(edit state, expert_steering) == :threaded
   expect state.ticks_left == 0 and state.outcome() == :all_threaded
 }
 
-// Returns the game at each aim that the keys can reach, from the top down.
-fn at_every_aim(state: Game) -> List<Game> {
-  var found: List<Game> = [state], tried = 0
+// Returns the round at each aim that the keys can reach, from the top down.
+fn at_every_aim(state: Round) -> List<Round> {
+  var found: List<Round> = [state], tried = 0
   while tried < found.size {
     for step in Step.all {
       var steered = copy found[tried]
@@ -184,22 +184,22 @@ fn at_every_aim(state: Game) -> List<Game> {
 }
 
 // Returns the aims that the keys can reach and that thread the next needle, with no breath.
-fn ways_through(state: Game) -> List<Int> {
-  var aims = List<Int>(), games = at_every_aim(state)
-  for edit steered in games {
+fn ways_through(state: Round) -> List<Int> {
+  var aims = List<Int>(), rounds = at_every_aim(state)
+  for edit steered in rounds {
     if attempt(edit steered, no_steering) == :threaded { aims.push(steered.hand.aim) }
   }
 
   aims
 }
 
-fn attempt_at(edit state: Game, aim: Int) -> Attempt? {
+fn attempt_at(edit state: Round, aim: Int) -> Attempt? {
   attempt(edit state, now => players.arrow_or_nudge_toward(now.hand.aim, aim))
 }
 
 // Misses the first needle twice on its top rim, twists the tip straight, and threads eleven.
-fn with_eight_fibers_for_the_last_eye() -> Game {
-  var state = Game.new()
+fn with_eight_fibers_for_the_last_eye() -> Round {
+  var state = Round.first_of_week()
   for aim in [22, 20] {
     expect attempt_at(edit state, aim) is some(:missed(_))
     for _ in 0..3 { expect state.twist() }
@@ -223,17 +223,17 @@ test "eight straight fibers have a way through the last eye, which is eight wide
 }
 
 test "a fresh tip goes through the first eye at the aims from 23 to 45" {
-  var state = Game.new()
+  var state = Round.first_of_week()
   expect ways_through(state) == List.filled_by(23, i => 23 + i)
   expect attempt_at(edit state, each(22, 46)) == :missed(1)
   expect state.hand.tremor() == -8 and state.tip.fibers.size == 7 and state.tip.width() == 12
 }
 
-// Returns a game whose tip reaches this needle at the next tick, with the tremor at this phase.
-fn arriving(morning: Morning, splayed: Tip, threaded: Threaded, phase: hand.Phase) -> Game {
+// Returns a round whose tip reaches this needle at the next tick, with the tremor at this phase.
+fn arriving(morning: Morning, splayed: Tip, threaded: Threaded, phase: hand.Phase) -> Round {
   var trembling = Hand.new(morning.rhythm)
   while (trembling.phase + 1) % hand.tremor_period != phase { trembling.tick() }
-  Game { ..play.fresh(morning), tip: splayed, hand: trembling, threaded, gap: 1 }
+  Round { ..play.fresh(morning), tip: splayed, hand: trembling, threaded, gap: 1 }
 }
 
 // Has the outermost fiber on one side hit a rim.
@@ -292,7 +292,7 @@ test "a tip that's twisted just until the eye turns green has a way through" (
 
 test "a hurry lands exactly on the chalk line, and pressing again adds no speed" {
   is_pressed_again = each(false, true)
-  var state = Game.new(), gaps = List<Int>()
+  var state = Round.first_of_week(), gaps = List<Int>()
   for tick in 1..=65 {
     if tick == 1 or is_pressed_again { state.hurry() }
     expect state.tick() is none
@@ -306,7 +306,7 @@ test "a hurry lands exactly on the chalk line, and pressing again adds no speed"
 
 test "a press only counts short of the chalk line, and isn't kept for the next needle" {
   (pressed_after, arrival) = each((49, 98), (50, 99), (51, 100), (52, 100), (60, 100), (99, 100))
-  var state = Game.new()
+  var state = Round.first_of_week()
   state.steer(:up)
   play.pass_ticks(edit state, pressed_after)
   state.hurry()
@@ -315,7 +315,7 @@ test "a press only counts short of the chalk line, and isn't kept for the next n
 }
 
 test "a hurry follows backing off, waits for a twist, and outlasts a snip" {
-  var state = Game.new()
+  var state = Round.first_of_week()
   expect attempt_at(edit state, 22) is some(:missed(_)) and elapsed(state) == 100
   expect ticks_to_needle(state) == 226 - 100
 
@@ -333,7 +333,7 @@ test "a hurry follows backing off, waits for a twist, and outlasts a snip" {
 }
 
 test "the clock, the tremor and the breath keep their pace in a hurry" {
-  var hurried = Game.new(), usual = Game.new()
+  var hurried = Round.first_of_week(), usual = Round.first_of_week()
   hurried.hurry()
   expect hurried.hold_breath() and usual.hold_breath()
   for _ in 0..30 {

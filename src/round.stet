@@ -1,5 +1,5 @@
-// One morning's work: the thread goes from needle to needle until the shop opens. Nothing here
-// knows about the screen or the real clock.
+// A round is one try at a morning's work: the thread goes from needle to needle until the shop
+// opens. A week takes five rounds or more. Nothing here knows about the screen or the real clock.
 import ./hand { Aim, Hand, Step, Tremor }
 import ./needles { Eye }
 import ./tip { Tip, is_inside, is_split_off }
@@ -35,7 +35,7 @@ pub type Attempt = threaded | missed(fibers_struck: Size)
 pub type Outcome = all_threaded | shop_opened | too_frayed
 pub type Snip = cut | already_fresh | too_short
 
-pub type Game {
+pub type Round {
   pub readonly morning: Morning,
   pub readonly tip: Tip,
   // The tip that this morning began with, which is kept for another try.
@@ -77,23 +77,23 @@ pub type Game {
   claim every method except [tick, hurry] { @is_hurrying == old @is_hurrying }
   // Only a snip changes the length of the thread.
   claim every method except [snip] { @length_cm == old @length_cm }
-  // Nothing brings an ended game back, so no twist or snip could have saved one that's too frayed.
+  // Nothing brings an ended round back, so no twist or snip could have saved one that's too frayed.
   claim every method {
     if (old self).outcome() is some(ending) { @outcome() == ending }
   }
-  // Only time ends a game.
+  // Only time ends a round.
   claim every method except [tick] { @outcome() == (old self).outcome() }
 
-pub fn Game.new() -> Game {
+pub fn Round.first_of_week() -> Round {
   claim result.morning is :monday and result.threaded_this_week() == 0
   claim result.length_cm == 90 and result.tip == Tip.fresh() and result.first_tip == result.tip
 
-  Game.starting(:monday, Tip.fresh(), full_length_cm)
+  Round.starting(:monday, Tip.fresh(), full_length_cm)
 }
 
 // Returns the start of a morning, with this thread in hand.
-pub fn Game.starting(morning: Morning, take tip: Tip, length_cm: Centimeters) -> Game {
-  Game {
+pub fn Round.starting(morning: Morning, take tip: Tip, length_cm: Centimeters) -> Round {
+  Round {
     morning,
     tip,
     first_tip: tip,
@@ -104,7 +104,7 @@ pub fn Game.starting(morning: Morning, take tip: Tip, length_cm: Centimeters) ->
 }
 
 // Whether all is as it should be when a morning begins, whatever thread is in hand.
-spec fn Game.is_at_start(self) -> Bool {
+spec fn Round.is_at_start(self) -> Bool {
   @threaded == 0
     and @ticks_left == @morning.seconds * ticks_per_second
     and @hand.aim == 36
@@ -118,7 +118,7 @@ spec fn Game.is_at_start(self) -> Bool {
 
 // Returns the start of the next morning, if this one's needles are all threaded and it isn't
 // Friday.
-pub fn Game.tomorrow(self) -> Game? {
+pub fn Round.tomorrow(self) -> Round? {
   claim (result is not none) == (@threaded == 12 and @morning is not :friday)
 
   // No day is skipped, and the night neither gives nor takes a needle or any of the thread.
@@ -133,34 +133,36 @@ pub fn Game.tomorrow(self) -> Game? {
   claim if result is some(next) { next.is_at_start() }
 
   if @threaded < needles.count { return none }
-  Game.starting(try @morning.next(), @tip, @length_cm)
+  Round.starting(try @morning.next(), @tip, @length_cm)
 }
 
 // Returns the start of this morning once more. Thread that has been snipped off doesn't come back.
-pub fn Game.another_try(self) -> Game {
+pub fn Round.another_try(self) -> Round {
   claim result.morning == @morning and result.is_at_start()
   claim result.tip == @first_tip and result.length_cm == @length_cm
 
   // This try's needles no longer count, and those of earlier mornings still do.
   claim result.threaded_this_week() == @threaded_this_week() - @threaded
 
-  Game.starting(@morning, copy @first_tip, @length_cm)
+  Round.starting(@morning, copy @first_tip, @length_cm)
 }
 
 // Returns the eye that the thread is heading for, or none when they're all threaded.
-pub fn Game.next_eye(self) -> Eye? { @morning.eyes.get(@threaded) }
+pub fn Round.next_eye(self) -> Eye? { @morning.eyes.get(@threaded) }
 
-pub fn Game.is_tip_too_wide(self) -> Bool { @next_eye() is some(eye) and @tip.width() > eye.size() }
+pub fn Round.is_tip_too_wide(self) -> Bool {
+  @next_eye() is some(eye) and @tip.width() > eye.size()
+}
 
 // Whether the tip has more fibers than the next eye is wide, and the thread is too short to snip.
-spec fn Game.is_stuck(self) -> Bool {
+spec fn Round.is_stuck(self) -> Bool {
   @threaded < needles.count
     and @tip.fibers.size > @morning.eyes[@threaded].bottom - @morning.eyes[@threaded].top
     and @length_cm <= snip_cm
 }
 
-pub fn Game.outcome(self) -> Outcome? {
-  // A game ends for these three reasons and no other, and gives the first that applies.
+pub fn Round.outcome(self) -> Outcome? {
+  // A round ends for these three reasons and no other, and gives the first that applies.
   claim (result is some(:all_threaded)) == (@threaded == needles.count)
   claim (result is some(:shop_opened)) == (@threaded < needles.count and @ticks_left == 0)
   claim (result is some(:too_frayed)) == (@is_stuck() and @ticks_left > 0)
@@ -172,7 +174,7 @@ pub fn Game.outcome(self) -> Outcome? {
 }
 
 // Ending early never costs the player a needle: the tip would miss at every height.
-pub proof fn no_way_through(state: Game, axis: Int) {
+pub proof fn no_way_through(state: Round, axis: Int) {
   claim if state.outcome() is some(:too_frayed) {
     any fiber in state.tip.fibers {
       not is_inside(fiber, state.morning.eyes[state.threaded], axis)
@@ -181,18 +183,18 @@ pub proof fn no_way_through(state: Game, axis: Int) {
 }
 
 // After the last needle the clock stops, but the thread still has to be drawn clear of the eye.
-pub fn Game.is_pulling_through(self) -> Bool { @next_eye() is none and @gap > run_up }
+pub fn Round.is_pulling_through(self) -> Bool { @next_eye() is none and @gap > run_up }
 
 // The last piece can't be cut, since there would be no thread left to hold.
-pub fn Game.snips_left(self) -> Int { (@length_cm - 1) / snip_cm }
+pub fn Round.snips_left(self) -> Int { (@length_cm - 1) / snip_cm }
 
 // A morning is only reached by threading every needle of those before it.
-pub fn Game.threaded_this_week(self) -> Int { Int(@morning) * needles.count + @threaded }
+pub fn Round.threaded_this_week(self) -> Int { Int(@morning) * needles.count + @threaded }
 
-pub fn Game.score(self) -> Int { @threaded_this_week() * points_per_needle + @length_cm }
+pub fn Round.score(self) -> Int { @threaded_this_week() * points_per_needle + @length_cm }
 
 // Hoarding thread never beats threading needles, but it does settle a tie.
-pub proof fn needles_count_first(better: Game, worse: Game) {
+pub proof fn needles_count_first(better: Round, worse: Round) {
   claim if better.threaded_this_week() > worse.threaded_this_week() {
     better.score() > worse.score()
   }
@@ -203,16 +205,16 @@ pub proof fn needles_count_first(better: Game, worse: Game) {
   }
 }
 
-pub fn Game.steer(edit self, step: Step) { @hand.steer(step) }
+pub fn Round.steer(edit self, step: Step) { @hand.steer(step) }
 
 // This is for claims, which can't call a method that edits.
-pub fn after_step(take state: Game, step: Step) -> Game {
+pub fn after_step(take state: Round, step: Step) -> Round {
   state.steer(step)
   state
 }
 
 // A tip that's no wider than the next eye has an aim that takes it through, whatever the tremor.
-pub proof fn way_through(state: Game, tremor: Tremor) {
+pub proof fn way_through(state: Round, tremor: Tremor) {
   claim if state.next_eye() is some(eye) and state.tip.width() <= eye.size() {
     any aim: Aim {
       every fiber in state.tip.fibers {
@@ -228,13 +230,13 @@ pub proof fn way_through(state: Game, tremor: Tremor) {
 }
 
 // Some step always brings the aim nearer to any other, so enough of them get it there.
-pub proof fn every_aim_is_in_reach(state: Game, target: Aim) {
+pub proof fn every_aim_is_in_reach(state: Round, target: Aim) {
   claim state.hand.aim == target or any step in Step.all {
     (after_step(state, step).hand.aim - target).abs() < (state.hand.aim - target).abs()
   }
 }
 
-pub fn Game.hold_breath(edit self) -> Bool {
+pub fn Round.hold_breath(edit self) -> Bool {
   claim result == ((old @hand).breath is :ready)
   claim if result { @hand.breath is :held(_) } else { @hand.breath == (old @hand).breath }
 
@@ -242,14 +244,14 @@ pub fn Game.hold_breath(edit self) -> Bool {
 }
 
 // Between the chalk line and the needle this does nothing, unless the thread is backing off.
-pub fn Game.hurry(edit self) {
-  claim identical(self, Game { ..old self, is_hurrying: @gap > chalk_gap or @is_backing_off })
+pub fn Round.hurry(edit self) {
+  claim identical(self, Round { ..old self, is_hurrying: @gap > chalk_gap or @is_backing_off })
 
   if @gap > chalk_gap or @is_backing_off { @is_hurrying = true }
 }
 
 // Returns false if there's nothing to gather, and then no time is lost.
-pub fn Game.twist(edit self) -> Bool {
+pub fn Round.twist(edit self) -> Bool {
   claim result == (old @tip).has_bent_fibers()
   claim @twist_ticks_left == old @twist_ticks_left + if result { twist_ticks } else { 0 }
   claim @tip.width() <= (old @tip).width() and @tip.fibers.size == (old @tip).fibers.size
@@ -268,7 +270,7 @@ pub fn Game.twist(edit self) -> Bool {
 }
 
 // A fresh tip isn't cut, so a key that repeats can't eat the whole thread.
-pub fn Game.snip(edit self) -> Snip {
+pub fn Round.snip(edit self) -> Snip {
   claim (result is :cut) == (old @tip != Tip.fresh() and old @length_cm > snip_cm)
   claim if result is :cut {
     @length_cm == old @length_cm - snip_cm and @tip == Tip.fresh() and @twist_ticks_left == 0
@@ -284,15 +286,15 @@ pub fn Game.snip(edit self) -> Snip {
   :cut
 }
 
-spec fn Game.is_advancing(self) -> Bool {
+spec fn Round.is_advancing(self) -> Bool {
   @outcome() is none and @twist_ticks_left == 0 and not @is_backing_off
 }
 
 // Whether the tip will be at the needle after the next tick.
-spec fn Game.is_arriving(self) -> Bool { @is_advancing() and @gap == 1 }
+spec fn Round.is_arriving(self) -> Bool { @is_advancing() and @gap == 1 }
 
 // Lets one tick pass. If the tip reaches a needle, this returns what happened there.
-pub fn Game.tick(edit self) -> Attempt? {
+pub fn Round.tick(edit self) -> Attempt? {
   claim (result is not none) == (old self).is_arriving()
   claim @threaded == old @threaded + if result is some(:threaded) { 1 } else { 0 }
   claim @threaded_this_week() - (old self).threaded_this_week() == @threaded - old @threaded
@@ -376,7 +378,7 @@ pub fn Game.tick(edit self) -> Attempt? {
       and @hand.phase == ((old @hand).phase + 1) % hand.tremor_period
   }
 
-  // A held breath runs down for as long as the game goes on.
+  // A held breath runs down for as long as the round goes on.
   claim if (old self).outcome() is none and @hand.breath is :held(left) {
     (old @hand).breath is :held(before) and left < before
   }
