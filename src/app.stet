@@ -5,7 +5,14 @@ import ./tip { Tip }
 
 const notice_ticks = 2 * round.ticks_per_second
 
-pub type Stage = introduction | playing | paused | overnight | results(Outcome)
+pub type Stage =
+  | introduction
+  | playing
+  | paused
+  | overnight
+  // The results may be asking the player to confirm that the week is given up.
+  | results(outcome: Outcome, is_asking: Bool)
+
 pub type Move = steer(Step) | hurry | hold_breath | twist | snip
 pub type Action = move(Move) | begin | try_again | give_up | toggle_pause
 
@@ -23,22 +30,20 @@ pub type Notice =
 pub type App {
   pub readonly round: Round,
   pub readonly stage: Stage = :introduction,
-  // Whether the results are asking the player to confirm that the week is given up.
-  pub readonly is_asking: Bool = false,
   pub readonly best_score: Int = 0,
   pub readonly notice: Notice? = none,
   notice_age: Size = 0,
 }
   // The results only come when the rules have ended the week, and they give its reason.
-  claim if @stage is :results(outcome) {
+  claim if @stage is :results(outcome, _) {
     @round.outcome() == outcome and @best_score >= @round.score()
   }
-  claim if @stage is :results(:all_threaded) { @round.morning is :friday }
+  claim if @stage is :results(:all_threaded, _) { @round.morning is :friday }
   claim if @stage is :overnight {
     @round.outcome() == :all_threaded and @round.morning is not :friday
   }
-  claim if @is_asking {
-    @stage is :results(:shop_opened | :too_frayed) and @round.morning is not :monday
+  claim if @is_asking() {
+    @stage is :results(:shop_opened | :too_frayed, _) and @round.morning is not :monday
   }
   // Good news never covers the warning that the tip won't fit.
   claim if @notice is some(:threaded) and @round.next_eye() is some(eye) {
@@ -49,16 +54,16 @@ pub type App {
   claim every method { @best_score >= old @best_score }
   // The best score is that of a week that has ended.
   claim every method {
-    @best_score == old @best_score or (@stage is :results(_) and @best_score == @round.score())
+    @best_score == old @best_score or (@stage is :results(_, _) and @best_score == @round.score())
   }
   // Short of a new week, a morning is only reached by threading every needle of the one before.
   claim every method {
     @round.morning == (old @round).morning
-      or (old @stage is :results(_) and @round.morning is :monday)
+      or (old @stage is :results(_, _) and @round.morning is :monday)
       or ((old @round).threaded == 12 and Int(@round.morning) == Int((old @round).morning) + 1)
   }
   claim every pub method except [act, tick] { @round == old @round }
-  claim every method except [act] { @is_asking == old @is_asking }
+  claim every method except [act] { @is_asking() == (old self).is_asking() }
 
 pub fn App.new() -> App { App { round: Round.first_of_week() } }
 
@@ -68,25 +73,27 @@ fn App.announce(edit self, notice: Notice) {
   (@notice, @notice_age) = (notice, 0)
 }
 
-pub fn App.can_try_again(self) -> Bool {
-  claim result == (@stage is :results(_) and @round.threaded_this_week() < 60)
+pub fn App.is_asking(self) -> Bool { @stage is :results(_, true) }
 
-  @stage is :results(:shop_opened | :too_frayed)
+pub fn App.can_try_again(self) -> Bool {
+  claim result == (@stage is :results(_, _) and @round.threaded_this_week() < 60)
+
+  @stage is :results(:shop_opened | :too_frayed, _)
 }
 
 // Whether a new week would throw away finished mornings that another try would keep.
 fn App.has_mornings_to_lose(self) -> Bool {
   claim result
-    == (@stage is :results(_) and Int(@round.morning) > 0 and @round.threaded_this_week() < 60)
+    == (@stage is :results(_, _) and Int(@round.morning) > 0 and @round.threaded_this_week() < 60)
 
   @can_try_again() and @round.morning is not :monday
 }
 
 spec fn App.is_restarted_by(self, action: Action) -> Bool {
   if @has_mornings_to_lose() {
-    @is_asking and action is :give_up
+    @is_asking() and action is :give_up
   } else {
-    @stage is :results(_) and action is :begin
+    @stage is :results(_, _) and action is :begin
   }
 }
 
@@ -129,18 +136,18 @@ pub fn App.act(edit self, action: Action) {
   // it takes a different action to raise that.
   claim if Int(@round.morning) < Int((old @round).morning)
       and (old @round).threaded_this_week() < 60 {
-    old @is_asking and action is :give_up
+    (old self).is_asking() and action is :give_up
   }
 
-  claim @is_asking
-    == if old @is_asking {
+  claim @is_asking()
+    == if (old self).is_asking() {
       action is not :give_up | :try_again
     } else {
       action is :begin and (old self).has_mornings_to_lose()
     }
 
   // An answer does nothing at all, unless there's a question.
-  claim if action is :give_up and not old @is_asking { identical(self, old self) }
+  claim if action is :give_up and not (old self).is_asking() { identical(self, old self) }
 
   // Overnight, every action but one does nothing at all.
   claim if old @stage is :overnight and action is not :begin { identical(self, old self) }
@@ -154,7 +161,7 @@ pub fn App.act(edit self, action: Action) {
   }
 
   // Another try is never hopeless, even with no snip left: its tip fits all of the morning's eyes.
-  claim if action is :try_again and old @stage is :results(_) and @stage is :playing {
+  claim if action is :try_again and old @stage is :results(_, _) and @stage is :playing {
     @round.outcome() is none
       and every eye in @round.morning.eyes { @round.tip.width() <= eye.size() }
   }
@@ -190,32 +197,40 @@ pub fn App.act(edit self, action: Action) {
 
   // Nothing can be done to the thread overnight or during a pause, or by starting or ending one.
   claim match (old @stage, action) {
-    (:playing, :move(_)) | (:overnight, :begin) | (:results(_), :try_again) => true
+    (:playing, :move(_)) | (:overnight, :begin) | (:results(_, _), :try_again) => true
     else => @round == old @round or (old self).is_restarted_by(action)
   }
 
-  match (@stage, action) {
-    (:playing, :move(move)) => @make_move(move)
-    (:playing, :toggle_pause) => @pause()
-    (:paused, :toggle_pause | :begin) | (:introduction, :begin) => @stage = :playing
-    (:overnight, :begin) => {
+  match @stage {
+    :introduction => if action is :begin { @stage = :playing }
+    :playing => match action {
+      :move(move) => @make_move(move)
+      :toggle_pause => @pause()
+      :begin | :try_again | :give_up => {}
+    }
+    :paused => if action is :toggle_pause | :begin { @stage = :playing }
+    :overnight => if action is :begin {
       next = @round.tomorrow() else panic("a night only follows a finished morning before Friday")
-      (@round, @stage) = (next, :playing)
+      self = @beginning(next)
     }
-    (_, :begin) if @has_mornings_to_lose() => @is_asking = true
-    (:results(_), :begin) => self = @new_week()
-    (_, :give_up) if @is_asking => self = @new_week()
-    (_, :try_again) if @can_try_again() => self = App {
-      round: @round.another_try(),
-      stage: :playing,
-      best_score: @best_score,
+    :results(outcome, is_asking) => match action {
+      :try_again => if @can_try_again() { self = @beginning(@round.another_try()) }
+      :begin => if @has_mornings_to_lose() {
+        @stage = :results(outcome, is_asking: true)
+      } else {
+        self = @beginning(Round.first_of_week())
+      }
+      :give_up => if is_asking { self = @beginning(Round.first_of_week()) }
+      :move(_) | :toggle_pause => {}
     }
-    else => {}
   }
 }
 
-fn App.new_week(self) -> App {
-  App { round: Round.first_of_week(), stage: :playing, best_score: @best_score }
+// Returns the state in which a round begins. Only the best score is kept from this one.
+fn App.beginning(self, take next: Round) -> App {
+  proved require next.first_tip.width() <= 8
+
+  App { round: next, stage: :playing, best_score: @best_score }
 }
 
 pub fn App.pause(edit self) {
@@ -266,7 +281,7 @@ pub fn App.tick(edit self) {
     } else if @round.outcome() == :all_threaded and @round.morning is not :friday {
       @stage is :overnight
     } else {
-      @stage is :results(_)
+      @stage is :results(_, _)
     }
   }
 
@@ -297,7 +312,7 @@ pub fn App.tick(edit self) {
     if @round.tomorrow() is not none {
       @stage = :overnight
     } else {
-      @stage = :results(outcome)
+      @stage = :results(outcome, is_asking: false)
       @best_score = max(@best_score, @round.score())
     }
   }

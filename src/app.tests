@@ -31,7 +31,7 @@ test "a tip that's too frayed for the next eye ends the round as it leaves the o
   while state.round.tip.has_bent_fibers() { state.act(:move(:twist)) }
   while state.round.twist_ticks_left > 0 or state.round.is_backing_off { state.tick() }
   play.to_needle(edit state, players.expert_steering)
-  expect state.stage == :results(:too_frayed) and state.best_score == 1115
+  expect state.stage == :results(:too_frayed, is_asking: false) and state.best_score == 1115
 }
 
 test "Enter does nothing in the middle of a round" {
@@ -83,7 +83,7 @@ test "the best score is a whole week's, even if the score was higher on the way"
   var state = play.app_on(:tuesday)
   play.miss_and_snip(edit state)
   play.to_end(edit state, players.steering_away)
-  expect state.stage == :results(:shop_opened) and state.best_score == 1275
+  expect state.stage == :results(:shop_opened, is_asking: false) and state.best_score == 1275
 }
 
 // One try at a morning, which threads up to this many needles. Nobody hurries, so Friday is never

@@ -26,7 +26,7 @@ pub fn draw(edit frame: Frame, rows: Int, state: App) {
       prompts: ["Press P to go on"],
     }
     :overnight => overnight(state.round)
-    :results(outcome) => results(state, outcome)
+    :results(outcome, _) => results(state, outcome)
   }
 
   var runs: List<Run> = [line(""), Run { text: card.title, style: heading }, line("")]
@@ -96,7 +96,7 @@ fn results(state: App, outcome: Outcome) -> Card {
   }
 
   prompts.push(
-    if state.is_asking {
+    if state.is_asking() {
       "Press Y to give up this week, or Q to quit"
     } else {
       "Press Enter for a new week, or Q to quit"

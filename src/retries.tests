@@ -137,7 +137,7 @@ test "no breath, twist, hurry or message is left from a lost try" {
   sitting.press(" t\x1b[C")
   sitting.wait(1)
   lost = copy sitting.state.round
-  expect sitting.state.stage == :results(:shop_opened)
+  expect sitting.state.stage == :results(:shop_opened, is_asking: false)
   expect lost.hand.breath is :held(_) and lost.twist_ticks_left > 0 and lost.is_hurrying
 
   sitting.press("r")

@@ -160,7 +160,7 @@ type Start = introduction | miss | lost_tuesday
 fn effects_of_keys(state: App) -> Text {
   now = state.round
   is_rested = now.hand.breath is :ready
-  "{state.stage} {state.is_asking} {now.morning} {now.hand.aim} {is_rested} {now.tip.width()} {now.length_cm}"
+  "{state.stage} {state.is_asking()} {now.morning} {now.hand.aim} {is_rested} {now.tip.width()} {now.length_cm}"
 }
 
 test "however far behind a terminal is, a key works just if it was pressed at a large enough size" (
