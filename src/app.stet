@@ -1,4 +1,6 @@
 // The state of the interface, and what the player can do to it. There are no ports here.
+part app_spec
+
 import ./round { Round, Outcome }
 import ./hand { Step }
 import ./tip { Tip }
@@ -89,117 +91,16 @@ fn App.has_mornings_to_lose(self) -> Bool {
   @can_try_again() and @round.morning is not :monday
 }
 
-spec fn App.is_restarted_by(self, action: Action) -> Bool {
-  if @has_mornings_to_lose() {
-    @is_asking() and action is :give_up
-  } else {
-    @stage is :results(_, _) and action is :begin
-  }
-}
-
-spec fn App.is_cut_by(self, action: Action) -> Bool {
-  action is :move(:snip)
-    and @stage is :playing
-    and @round.outcome() is none
-    and @round.tip != Tip.fresh()
-    and @round.length_cm > round.snip_cm
-}
-
 pub fn App.act(edit self, action: Action) {
-  // A round is only replaced by the next morning's, or after the results. Otherwise no key wins
-  // back time or threads a needle.
-  claim if (old self).is_restarted_by(action) {
-    @round == Round.first_of_week() and @stage is :playing
-  } else if old @stage is :overnight and action is :begin {
-    (old @round).tomorrow() == @round and @stage is :playing
-  } else if (old self).can_try_again() and action is :try_again {
-    @round == (old @round).another_try() and @stage is :playing and @notice is none
-  } else {
-    @round.morning == (old @round).morning
-      and @round.first_tip == (old @round).first_tip
-      and @round.threaded == (old @round).threaded
-      and @round.ticks_left == (old @round).ticks_left
-      and @round.hand.phase == (old @round).hand.phase
-      and @round.length_cm
-        == (old @round).length_cm - if (old self).is_cut_by(action) { round.snip_cm } else { 0 }
-  }
-
-  // The week has one spool. It's only full again in a new week, and only a snip shortens it.
-  claim @round.length_cm
-    == if (old self).is_restarted_by(action) {
-      90
-    } else {
-      (old @round).length_cm - if (old self).is_cut_by(action) { 15 } else { 0 }
-    }
-
-  // Finished mornings of a week that isn't yet won are only lost by an answer to the question, and
-  // it takes a different action to raise that.
-  claim if Int(@round.morning) < Int((old @round).morning)
-      and (old @round).threaded_this_week() < 60 {
-    (old self).is_asking() and action is :give_up
-  }
-
-  claim @is_asking()
-    == if (old self).is_asking() {
-      action is not :give_up | :try_again
-    } else {
-      action is :begin and (old self).has_mornings_to_lose()
-    }
-
-  // An answer does nothing at all, unless there's a question.
-  claim if action is :give_up and not (old self).is_asking() { identical(self, old self) }
-
-  // Overnight, every action but one does nothing at all.
-  claim if old @stage is :overnight and action is not :begin { identical(self, old self) }
-
-  // Trying again does nothing at all, except at the results of a lost week.
-  claim if action is :try_again and not (old self).can_try_again() { identical(self, old self) }
-
-  // Trying again never adds to the score, and never costs the player their best.
-  claim if action is :try_again {
-    @round.score() <= (old @round).score() and @best_score == old @best_score
-  }
-
-  // Another try is never hopeless, even with no snip left: its tip fits all of the morning's eyes.
-  claim if action is :try_again and old @stage is :results(_, _) and @stage is :playing {
-    @round.outcome() is none
-      and every eye in @round.morning.eyes { @round.tip.width() <= eye.size() }
-  }
-
-  // Each move only changes what it's for.
-  claim if action is :move(move) {
-    (move is :steer(_) or @round.hand.aim == (old @round).hand.aim)
-      and (move is :hurry or @round.is_hurrying == (old @round).is_hurrying)
-      and (move is :hold_breath or @round.hand.breath == (old @round).hand.breath)
-      and (move is :twist | :snip or @round.tip.fibers == (old @round).tip.fibers)
-      and (move is :twist | :snip or @round.twist_ticks_left == (old @round).twist_ticks_left)
-  }
-
-  // Every step works for as long as a round is being played, and changes nothing else.
-  claim if action is :move(:steer(step)) {
-    if old @stage is :playing and (old @round).outcome() is none {
-      identical(self, App { ..old self, round: round.after_step(old @round, step) })
-    } else {
-      identical(self, old self)
-    }
-  }
-
-  // A hurry counts when steering would, if the tip is short of the chalk line or backing off.
-  claim if action is :move(:hurry) {
-    if old @stage is :playing
-        and (old @round).outcome() is none
-        and ((old @round).gap > round.chalk_gap or (old @round).is_backing_off) {
-      @round.is_hurrying
-    } else {
-      identical(self, old self)
-    }
-  }
-
-  // Nothing can be done to the thread overnight or during a pause, or by starting or ending one.
-  claim match (old @stage, action) {
-    (:playing, :move(_)) | (:overnight, :begin) | (:results(_, _), :try_again) => true
-    else => @round == old @round or (old self).is_restarted_by(action)
-  }
+  // These rules are spelled out in app_spec.stet.
+  claim changes_round_when_due(old self, action, self)
+  claim keeps_one_spool(old self, action, self)
+  claim if action is :move(move) { changes_only_its_part(old @round, move, @round) }
+  claim if action is :move(:steer(step)) { steers(old self, step, self) }
+  claim if action is :move(:hurry) { hurries(old self, self) }
+  claim if action is :try_again { tries_again(old self, self) }
+  claim keeps_finished_mornings(old self, action, self)
+  claim asks_first(old self, action, self)
 
   match @stage {
     :introduction => if action is :begin { @stage = :playing }
@@ -257,17 +158,11 @@ fn App.make_move(edit self, move: Move) {
   }
 }
 
-// This is for the claim below, which can't call a method that edits.
-fn after_tick(take state: Round) -> Round {
-  _ = state.tick()
-  state
-}
-
 pub fn App.tick(edit self) {
   claim if old @stage is not :playing { identical(self, old self) }
 
   // Time does just what the rules say, and never makes a move for the player.
-  claim if old @stage is :playing { @round == after_tick(old @round) }
+  claim if old @stage is :playing { @round == round.after_tick(old @round) }
   claim @round.length_cm == (old @round).length_cm
 
   // The clock runs for as long as the round does, and a card follows as soon as it's over.

@@ -207,9 +207,14 @@ pub proof fn needles_count_first(better: Round, worse: Round) {
 
 pub fn Round.steer(edit self, step: Step) { @hand.steer(step) }
 
-// This is for claims, which can't call a method that edits.
+// This and `after_tick` are for claims, which can't call a method that edits.
 pub fn after_step(take state: Round, step: Step) -> Round {
   state.steer(step)
+  state
+}
+
+pub fn after_tick(take state: Round) -> Round {
+  _ = state.tick()
   state
 }
 
