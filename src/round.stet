@@ -300,6 +300,54 @@ spec fn Round.is_arriving(self) -> Bool { @is_advancing() and @gap == 1 }
 
 // Lets one tick pass. If the tip reaches a needle, this returns what happened there.
 pub fn Round.tick(edit self) -> Attempt? {
+  // ## The clock
+
+  // The clock and the tremor keep time together.
+  claim if (old self).outcome() is none {
+    @ticks_left == old @ticks_left - 1
+      and @hand.phase == ((old @hand).phase + 1) % hand.tremor_period
+  }
+
+  // A held breath runs down for as long as the round goes on.
+  claim if (old self).outcome() is none and @hand.breath is :held(left) {
+    (old @hand).breath is :held(before) and left < before
+  }
+
+  // ## The pace
+
+  // The thread advances one dot, or three in a hurry. Only a twist or a miss holds it up. The
+  // bare 3 pins `hurried_pace`.
+  claim if (old self).is_advancing() and result is none {
+    @gap == (if old @is_hurrying { max(old @gap - 3, chalk_gap) } else { old @gap - 1 })
+      and @twist_ticks_left == 0
+      and not @is_backing_off
+  }
+
+  // Neither holds it up for good: a twist's wait runs down, and backing off ends at the run up.
+  claim if (old self).outcome() is none { @twist_ticks_left == max(old @twist_ticks_left - 1, 0) }
+
+  claim if (old self).outcome() is none {
+    if old @twist_ticks_left > 0 {
+      @gap == old @gap and @is_backing_off == old @is_backing_off
+    } else if old @is_backing_off {
+      if @is_backing_off { old @gap < @gap < run_up } else { @gap == run_up }
+    }
+  }
+
+  // A hurry ends at the chalk line and nowhere else, and time never starts one.
+  claim @is_hurrying == (old @is_hurrying and (@gap > chalk_gap or @is_backing_off))
+
+  // The chalk line never lies. The tip can't jump over it, and from there to the needle it goes no
+  // faster than the tremor, which takes one step a tick. Naming the tremor's period pins
+  // `chalk_gap`.
+  claim if old @gap > hand.tremor_period {
+    @gap >= hand.tremor_period
+  } else {
+    @gap >= old @gap - 1
+  }
+
+  // ## Reaching a needle
+
   claim (result is not none) == (old self).is_arriving()
   claim @threaded == old @threaded + if result is some(:threaded) { 1 } else { 0 }
   claim @threaded_this_week() - (old self).threaded_this_week() == @threaded - old @threaded
@@ -318,37 +366,11 @@ pub fn Round.tick(edit self) -> Attempt? {
     @entry_height == old @entry_height
   }
 
-  // The thread advances one dot, or three in a hurry. Only a twist or a miss holds it up.
-  claim if (old self).is_advancing() and result is none {
-    @gap == (if old @is_hurrying { max(old @gap - 3, chalk_gap) } else { old @gap - 1 })
-      and @twist_ticks_left == 0
-      and not @is_backing_off
-  }
+  // ## A miss
 
-  // The chalk line never lies. The tip can't jump over it, and from there to the needle it goes no
-  // faster than the tremor, which takes one step a tick.
-  claim if old @gap > hand.tremor_period {
-    @gap >= hand.tremor_period
-  } else {
-    @gap >= old @gap - 1
-  }
-
-  // A hurry ends at the chalk line and nowhere else, and time never starts one.
-  claim @is_hurrying == (old @is_hurrying and (@gap > chalk_gap or @is_backing_off))
-
+  // A miss has the thread back off, and nothing else does.
   claim if result is some(:missed(_)) { @gap == 0 and @is_backing_off }
   claim if @is_backing_off { old @is_backing_off or result is some(:missed(_)) }
-
-  // Neither holds it up for good: a twist's wait runs down, and backing off ends at the run up.
-  claim if (old self).outcome() is none { @twist_ticks_left == max(old @twist_ticks_left - 1, 0) }
-
-  claim if (old self).outcome() is none {
-    if old @twist_ticks_left > 0 {
-      @gap == old @gap and @is_backing_off == old @is_backing_off
-    } else if old @is_backing_off {
-      if @is_backing_off { old @gap < @gap < run_up } else { @gap == run_up }
-    }
-  }
 
   // A miss frays the tip, and nothing else does. It only bends the fibers that were outside the
   // eye.
@@ -377,19 +399,13 @@ pub fn Round.tick(edit self) -> Attempt? {
     )
   }
 
-  // The clock and the tremor keep time together.
-  claim if (old self).outcome() is none {
-    @ticks_left == old @ticks_left - 1
-      and @hand.phase == ((old @hand).phase + 1) % hand.tremor_period
+  if @outcome() is not none {
+    // The round is over and the clock has stopped, but the player still gets to see the thread go
+    // through the last eye.
+    if @is_pulling_through() { @gap -= 1 }
+    return none
   }
 
-  // A held breath runs down for as long as the round goes on.
-  claim if (old self).outcome() is none and @hand.breath is :held(left) {
-    (old @hand).breath is :held(before) and left < before
-  }
-
-  if @is_pulling_through() { @gap -= 1 }
-  if @outcome() is not none { return none }
   @ticks_left -= 1
   @hand.tick()
 
