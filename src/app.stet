@@ -1,8 +1,9 @@
 // The state of the interface, and what the player can do to it. There are no ports here.
 part app_spec
 
-import ./round { Round, Outcome }
 import ./hand { Step }
+import ./needles
+import ./round { Outcome, Round }
 import ./tip { Tip }
 
 const notice_ticks = 2 * round.ticks_per_second
@@ -52,7 +53,7 @@ pub type App {
     @round.tip.width() <= eye.size()
   }
   // Every morning begins with a tip that fits the smallest eye.
-  claim @round.first_tip.width() <= 8
+  claim @round.first_tip.width() <= needles.smallest_eye
   claim every method { @best_score >= old @best_score }
   // The best score is that of a week that has ended.
   claim every method {
@@ -62,7 +63,8 @@ pub type App {
   claim every method {
     @round.morning == (old @round).morning
       or (old @stage is :results(_, _) and @round.morning is :monday)
-      or ((old @round).threaded == 12 and Int(@round.morning) == Int((old @round).morning) + 1)
+      or ((old @round).threaded == needles.count
+        and Int(@round.morning) == Int((old @round).morning) + 1)
   }
   claim every pub method except [act, tick] { @round == old @round }
   claim every method except [act] { @is_asking() == (old self).is_asking() }
@@ -78,7 +80,7 @@ fn App.announce(edit self, notice: Notice) {
 pub fn App.is_asking(self) -> Bool { @stage is :results(_, true) }
 
 pub fn App.can_try_again(self) -> Bool {
-  claim result == (@stage is :results(_, _) and @round.threaded_this_week() < 60)
+  claim result == (@stage is :results(_, _) and not @round.has_won_the_week())
 
   @stage is :results(:shop_opened | :too_frayed, _)
 }
@@ -86,7 +88,7 @@ pub fn App.can_try_again(self) -> Bool {
 // Whether a new week would throw away finished mornings that another try would keep.
 fn App.has_mornings_to_lose(self) -> Bool {
   claim result
-    == (@stage is :results(_, _) and Int(@round.morning) > 0 and @round.threaded_this_week() < 60)
+    == (@stage is :results(_, _) and Int(@round.morning) > 0 and not @round.has_won_the_week())
 
   @can_try_again() and @round.morning is not :monday
 }
@@ -129,7 +131,7 @@ pub fn App.act(edit self, action: Action) {
 
 // Returns the state in which a round begins. Only the best score is kept from this one.
 fn App.beginning(self, take next: Round) -> App {
-  proved require next.first_tip.width() <= 8
+  proved require next.first_tip.width() <= needles.smallest_eye
 
   App { round: next, stage: :playing, best_score: @best_score }
 }

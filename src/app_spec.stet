@@ -101,8 +101,7 @@ spec fn tries_again(before: App, after: App) -> Bool {
 
 // Finished mornings of a week that isn't yet won are only lost by an answer to the question.
 spec fn keeps_finished_mornings(before: App, action: Action, after: App) -> Bool {
-  if Int(after.round.morning) < Int(before.round.morning)
-      and before.round.threaded_this_week() < 60 {
+  if Int(after.round.morning) < Int(before.round.morning) and not before.round.has_won_the_week() {
     before.is_asking() and action is :give_up
   }
 }

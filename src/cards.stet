@@ -2,9 +2,9 @@
 // the end.
 import extra/tui { Frame, Run, Style }
 import ./app { App }
-import ./round { Round, Outcome }
 import ./gauges
 import ./needles
+import ./round { Outcome, Round }
 import ./week { Morning }
 
 const padding = 2

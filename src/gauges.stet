@@ -2,9 +2,9 @@
 // the terminal's own colors, so they suit a light one too.
 import extra/tui { Color, Frame, Run, Style }
 import ./app { App, Notice }
-import ./round { Round }
 import ./hand { Hand, Tremor }
 import ./needles
+import ./round { Round }
 import ./scene
 
 pub const rows_above = 1

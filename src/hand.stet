@@ -78,7 +78,7 @@ pub fn Hand.height(self) -> Int {
 }
 
 pub fn Hand.steer(edit self, step: Step) {
-  // A step that would go past an end stops at that end.
+  // A step that would go past an end stops at that end. The bare numbers pin the two ends.
   claim match old @aim + step.dots {
     wanted if wanted < 4 => @aim == 4
     wanted if wanted > 68 => @aim == 68

@@ -1,7 +1,7 @@
 // What each key does in play, and where it does nothing.
 import ./app
-import ./round
 import ./play
+import ./round
 import ./sitting { Sitting, monday_aims }
 
 test "the arrows steer, and so do K and J" {

@@ -1,7 +1,7 @@
 // Going through a week: the cards between its mornings, what carries over, and the results.
-import ./round
 import ./play { elapsed }
 import ./players
+import ./round
 import ./sitting {
   Sitting, friday_aims, hurried_friday_aims, monday_aims, thursday_aims, tuesday_aims,
   wednesday_aims,

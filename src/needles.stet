@@ -6,6 +6,9 @@
 pub const count = 12
 pub const view_height = 72
 
+// The size of each morning's last eye. No eye of the week is smaller.
+pub const smallest_eye = 8
+
 pub type Height = Int where 0 <= it <= view_height
 
 // The opening runs from `top` to just before `bottom`. All that's above or below it is metal.

@@ -1,8 +1,8 @@
 // Plays the game for the tests, by the steering of one of the players in players.tests.
 import ./app { App, Move }
-import ./round { Attempt, Round }
 import ./hand { Step }
 import ./players
+import ./round { Attempt, Round }
 import ./tip { Tip }
 import ./week { Morning }
 

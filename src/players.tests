@@ -1,7 +1,7 @@
 // Ways of steering, for the tests to share. Each returns the next step that a player would take.
-import ./round { Round }
 import ./hand { Step }
 import ./needles
+import ./round { Round }
 import ./tip { Side }
 
 // Returns the arrow that moves `aim` toward `target`, or none if it's as near as arrows can get.

@@ -55,8 +55,8 @@ pub type Round {
   claim @gap > 0 or @is_backing_off
   claim @hand.rhythm == @morning.rhythm
   claim every method { @morning == old @morning and @first_tip == old @first_tip }
-  // A tip that has finished a morning went through its last eye, and no eye of the week is smaller.
-  claim if @threaded == needles.count { @tip.width() <= 8 }
+  // A tip that has finished a morning went through its last eye.
+  claim if @threaded == needles.count { @tip.width() <= needles.smallest_eye }
   // A hurry never outlasts the chalk line, so none is kept for the next needle.
   claim if @is_hurrying { @gap > chalk_gap or @is_backing_off }
   // No key threads a needle, or moves the clock, the tremor or the thread's place in the row.
@@ -86,6 +86,8 @@ pub type Round {
 
 pub fn Round.first_of_week() -> Round {
   claim result.morning is :monday and result.threaded_this_week() == 0
+
+  // The bare 90 pins `full_length_cm`.
   claim result.length_cm == 90 and result.tip == Tip.fresh() and result.first_tip == result.tip
 
   Round.starting(:monday, Tip.fresh(), full_length_cm)
@@ -103,7 +105,8 @@ pub fn Round.starting(morning: Morning, take tip: Tip, length_cm: Centimeters) -
   }
 }
 
-// Whether all is as it should be when a morning begins, whatever thread is in hand.
+// Whether all is as it should be when a morning begins, whatever thread is in hand. The bare 36
+// pins where a hand first aims.
 spec fn Round.is_at_start(self) -> Bool {
   @threaded == 0
     and @ticks_left == @morning.seconds * ticks_per_second
@@ -119,6 +122,7 @@ spec fn Round.is_at_start(self) -> Bool {
 // Returns the start of the next morning, if this one's needles are all threaded and it isn't
 // Friday.
 pub fn Round.tomorrow(self) -> Round? {
+  // The bare 12 pins `needles.count`.
   claim (result is not none) == (@threaded == 12 and @morning is not :friday)
 
   // No day is skipped, and the night neither gives nor takes a needle or any of the thread.
@@ -190,6 +194,9 @@ pub fn Round.snips_left(self) -> Int { (@length_cm - 1) / snip_cm }
 
 // A morning is only reached by threading every needle of those before it.
 pub fn Round.threaded_this_week(self) -> Int { Int(@morning) * needles.count + @threaded }
+
+// The bare 60 pins the number of needles in a week.
+pub spec fn Round.has_won_the_week(self) -> Bool { @threaded_this_week() >= 60 }
 
 pub fn Round.score(self) -> Int { @threaded_this_week() * points_per_needle + @length_cm }
 

@@ -3,9 +3,9 @@
 // Positions along the row are in dots from where the thread begins, which is one spacing before the
 // first needle.
 import extra/tui { Color, Frame }
-import ./round { Round, chalk_gap, needle_spacing, run_up }
 import ./needles { Eye }
 import ./picture { Picture, dots_across, dots_down }
+import ./round { Round, chalk_gap, needle_spacing, run_up }
 import ./tip { Fiber, end_height }
 
 pub const columns = 80

@@ -1,11 +1,11 @@
 // The game is out of sight while the terminal is too small, or the program is suspended.
 import sim
 import ./app { App }
-import ./round
+import ./main { FrozenTerminal, Lag, SlowTerminal, resize_after, run_on_screen }
 import ./play
 import ./players
+import ./round
 import ./sitting { Sitting, game_keys, monday_aims }
-import ./main { FrozenTerminal, Lag, SlowTerminal, resize_after, run_on_screen }
 
 with main
 

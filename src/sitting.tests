@@ -2,11 +2,11 @@
 import extra/term_ui as ui
 import extra/tui { Frame }
 import ./app { App }
-import ./round
 import ./gauges
 import ./hand
 import ./play { Playable }
 import ./players
+import ./round
 import ./view
 import ./week { Morning }
 

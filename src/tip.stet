@@ -48,7 +48,6 @@ spec fn fills_its_lanes(fibers: [Fiber], side: Side) -> Bool {
 
 pub type Tip { pub readonly fibers: List<Fiber> }
   // There's a fiber on each side of the axis, so bending the outermost one widens the tip.
-  claim @fibers.size >= 2 and @fibers[0].side is :upper and @fibers[1].side is :lower
   // No side is ever thinner than a fresh tip's, which limits how near a rim the axis has to go.
   claim @fibers.size >= 6
     and @fibers[4].side is :upper

@@ -3,8 +3,8 @@ import extra/term_ui as ui
 import extra/tui { Frame, Key }
 import ./app { Action, App }
 import ./cards
-import ./round
 import ./gauges
+import ./round
 import ./scene
 import ./sight { Sight }
 
