@@ -4,6 +4,19 @@ import ./play
 import ./round
 import ./sitting { Sitting, monday_aims }
 
+test "the keys in README.md's example thread Monday's first two needles" {
+  var sitting = Sitting.new()
+  sitting.press("\rk")
+  sitting.wait(100)
+  expect sitting.shows(["Through!", " 1/12", "Shop opens in 1:56", "Score  190"])
+
+  // The player takes all of the four seconds that it allows.
+  sitting.wait(100)
+  sitting.press("jjjjjjjm")
+  sitting.wait(24)
+  expect sitting.shows(["Through!", " 2/12", "Shop opens in 1:52", "Score  290"])
+}
+
 test "the arrows steer, and so do K and J" {
   var sitting = Sitting.playing()
   sitting.press("\x1b[A\x1b[Ak")
