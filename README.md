@@ -11,7 +11,7 @@ You need Stet, and a terminal of at least 80 by 24 whose font has braille charac
 ## Playing
 The picture is drawn in braille, and distances are counted in its *dots*. The thread moves toward the next needle by itself, and you steer it up and down. Two lines help you:
 
-- The *dotted line* runs ahead of the tip and shows your *aim*, which is the height that the tremor swings the tip around. The aim starts 36 dots from the top, and stops at 4 and 68.
+- The *dotted line* runs ahead of the tip and shows your *aim*, which is the height that the tremor swings the tip around. On every try at a morning, the aim starts 36 dots from the top, and stops at 4 and 68.
 - The upright *chalk line* stands before the needle by one repeat of the tremor, which is about two seconds. Unless you twist or your breath changes, the tip will be as far off your aim at the eye as it was at the chalk line.
 
 | Key | What it does |
@@ -20,7 +20,7 @@ The picture is drawn in braille, and distances are counted in its *dots*. The th
 | ↑ ↓, or K J | Steers by two dots. |
 | I M | Nudges your aim up or down by one dot, for a tight fit. |
 | →, or L | Hurries the thread at three times its pace, as far as the chalk line. One press is enough, and it can come while the thread backs off from a miss. |
-| Space | Holds your breath, which calms the tremor for a second. It takes eight more to recover. |
+| Space | Holds your breath. One press calms the tremor for a second, and it takes eight more to recover. |
 | T | Twists bent fibers back in, while the thread stands still. The extra fibers stay. |
 | S | Snips off 15 of your 90 cm, for a fresh tip. The last 15 can't be snipped. |
 | P, or Esc | Pauses, or goes on. Enter goes on too. |
@@ -48,7 +48,7 @@ The game waits for a terminal that's slow or frozen. Making it smaller than 80 b
 
 **The spool.** It's proved that a week starts with 90 cm, that a snip takes exactly 15 and gives a fresh tip, and that nothing else changes the length. In play, a snip is only refused if the tip is fresh or no thread would be left.
 
-**Moves and time.** It's proved that steering works throughout play and changes only your aim, that the game never makes a move for you, and that nothing moves in a pause. The tremor follows a fixed pattern, and a held breath cuts it to a third or less, runs out and can't be stretched. The thread advances one dot a tick, or three in a hurry, which ends exactly on the chalk line. Only a twist or a miss holds it up, and never for good. It's only tested that you get a twist, a breath or a pause when you ask, that your breath comes back, and how long each wait is.
+**Moves and time.** It's proved that nothing moves in a pause, and that the game never makes a move for you. Outside a pause, steering works until the morning is won or lost, and changes only your aim. The tremor follows a fixed pattern, and a held breath cuts it to a third or less, runs out and can't be stretched. The thread advances one dot a tick, or three in a hurry, which ends exactly on the chalk line. Only a twist or a miss holds it up, and never for good. It's only tested that you get a twist, a breath or a pause when you ask, that your breath comes back, and how long each wait is.
 
 **The week.** It's proved that a later morning is only reached by threading all twelve of the one before, and that only the tip and the spool carry over. The week only ends when it's won or lost as above, and the results are given the right reason. Another try starts as above, with a tip that fits all of its eyes, and never adds to the score. It takes two different actions to throw away the finished mornings of a week that isn't won. More needles always score higher, and thread settles a tie. The best score never falls, and is that of a week that has ended. The exact points and each morning's eyes, time and tremor are only tested. So is that the week can be won, and that the thread is pulled clear of a twelfth needle, which brings up the next card.
 
